@@ -1,0 +1,3 @@
+// A driver for several induction burners on one supply.
+
+pub module
