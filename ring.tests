@@ -1,0 +1,115 @@
+import math { tau }
+import random
+
+import ./kitchen {
+  Board, Cookware, aluminum_pot, bare_coil, iron_griddle, iron_pot, spoon, steel_pot,
+}
+
+type Microhenries = Int where 5 <= it <= 400
+type TenthsOfOhms = Int where 0 <= it <= 300
+type Counts = Int where -500 <= it <= 500
+type GainPercent = Int where 0 <= it <= 300
+
+// What a poor converter does to a ring.
+data Flaws { noise: u8, offset: Counts, gain: GainPercent?, spike: (Position, Counts)? }
+
+fn ring_of(cookware: Cookware, seed: Int = 0, noise_counts: u8 = 4) -> Ring {
+  var rng = random.new(seed)
+  Board { noise_counts }.ring(cookware, edit rng)
+}
+
+fn flawed_ring(cookware: Cookware, flaws: Flaws, seed: Int) -> Ring {
+  var ring = ring_of(cookware, seed, flaws.noise)
+  if flaws.spike is some((at, counts)) { ring[at] += i16(counts) }
+  for edit sample in ring {
+    sample = i16((Int(sample) * (flaws.gain else 100) / 100 + flaws.offset).clamp(-2_048, 2_047))
+  }
+
+  ring
+}
+
+fn is_margin_enough(cookware: Cookware, ring: Ring) -> Bool {
+  :pot(pot) = recognize(ring) else return true
+  F64(pot.resonance) * 1.1 > Board {}.resonance(cookware)
+}
+
+test "a pot's resonance is measured within 1%, and its damping within 2%" {
+  cookware = each(iron_pot, steel_pot, iron_griddle)
+  resonance = Board {}.resonance(cookware)
+  damping = cookware.ohms / (tau * resonance * cookware.microhenries * 1e-6)
+  for seed in 0..500 {
+    :pot(pot) = recognize(ring_of(cookware, seed)) else panic("the pot was missed")
+    expect (F64(pot.resonance) / resonance - 1.0).abs() < 0.01
+    expect (F64(pot.damping) / F64(one) / damping - 1.0).abs() < 0.02
+  }
+}
+
+test "a pot is still found through 16 counts of noise" {
+  cookware = each(iron_pot, steel_pot, iron_griddle)
+  for seed in 0..500 { expect recognize(ring_of(cookware, seed, 16)) is :pot(_) }
+}
+
+test "a spoon, an aluminum pot and a bare coil are no pot" {
+  cookware = each(spoon, aluminum_pot, bare_coil)
+  for seed in 0..500 { expect recognize(ring_of(cookware, seed, 16)) == :no_pot }
+}
+
+test "a flat line is unreadable" {
+  expect recognize([i16(each(-32_768, 0, 2_047, 32_767)); ring_size]) == :unreadable
+}
+
+test "a ring with a spike in it is unreadable" {
+  var ring = ring_of(iron_pot)
+  ring[each(0..ring_size)] += 500
+  expect recognize(ring) == :unreadable
+}
+
+test "a spoon's ring that's cut short isn't taken for a fading one" {
+  var ring = ring_of(spoon)
+  ring[each(0..ring_size)..].fill(0)
+  expect recognize(ring) is not :pot(_)
+}
+
+test "no mix of noise, offset and gain makes a spoon a pot, or uses up the margin" {
+  cookware = each(spoon, aluminum_pot, bare_coil, iron_pot, steel_pot, iron_griddle)
+  for noise in [u8(0), 8, 16, 24, 60] {
+    for offset in -400..=400 by 10 {
+      for gain in [3, 5, 10, 20, 50, 100, 130, 300] {
+        ring = flawed_ring(cookware, Flaws { noise, offset, gain, spike: none }, offset)
+        expect cookware.is_suitable or recognize(ring) is not :pot(_)
+        expect is_margin_enough(cookware, ring)
+      }
+    }
+  }
+}
+
+test "a faint, noisy ring doesn't make a spoon a pot, or use up the margin" {
+  cookware = each(spoon, aluminum_pot, iron_pot, iron_griddle)
+  for gain in 1..=40 {
+    for seed in 0..200 {
+      var rng = random.new(seed), faint = ring_of(cookware, seed, 0)
+      for edit sample in faint {
+        sample = i16(Int(sample) * gain / 100 + rng.between(-20, 20))
+      }
+
+      expect cookware.is_suitable or recognize(faint) is not :pot(_)
+      expect is_margin_enough(cookware, faint)
+    }
+  }
+}
+
+test "the margin covers the error for any cookware" (
+  microhenries: Microhenries,
+  tenths: TenthsOfOhms,
+  flaws: Flaws,
+  seed: Int,
+) {
+  cookware = Cookware {
+    microhenries: F64(microhenries),
+    ohms: F64(tenths) / 10.0,
+    is_suitable: true,
+  }
+
+  expect is_margin_enough(cookware, ring_of(cookware, seed, 16))
+  expect is_margin_enough(cookware, flawed_ring(cookware, flaws, seed))
+}
