@@ -1,0 +1,88 @@
+// Shares one supply fairly. Each burner is granted what it asks for, up to a common level, and the
+// level is as high as the limit allows.
+
+pub type Watts = Int where 0 <= it < 1 << 32
+
+pub type Supply {
+  pub readonly limit: Watts,
+  pub readonly asks: List<Watts>,
+  pub readonly level: Watts,
+}
+  claim is_fair(@level, @asks, @limit)
+
+pub spec fn total_up_to(level: Int, asks: [Watts]) -> Int { asks.sum(ask => min(ask, level)) }
+
+pub spec fn count_above(level: Int, asks: [Watts]) -> Int { asks.count(ask => ask > level) }
+
+// The level fits the limit, and one watt more would either help nobody or break the limit.
+pub spec fn is_fair(level: Int, asks: [Watts], limit: Int) -> Bool {
+  total_up_to(level, asks) <= limit
+    and (count_above(level, asks) == 0 or total_up_to(level + 1, asks) > limit)
+}
+
+pub fn Supply.new(burners: Size, limit: Watts) -> Supply {
+  asks = List<Watts>.filled(burners, 0)
+  Supply { limit, level: fair_level(asks, limit), asks }
+}
+
+pub fn Supply.ask(edit self, burner: Size, watts: Watts) {
+  require burner < @asks.size
+
+  if @asks[burner] == watts { return }
+  @asks[burner] = watts
+  @level = fair_level(@asks, @limit)
+}
+
+pub fn Supply.set_limit(edit self, limit: Watts) {
+  @limit = limit
+  @level = fair_level(@asks, limit)
+}
+
+pub fn Supply.granted(self, burner: Size) -> Watts {
+  require burner < @asks.size
+
+  min(@asks[burner], @level)
+}
+
+// Raises the level by an equal share of what's spare, until there's too little left to share. Each
+// pass but the last two satisfies another burner.
+fn fair_level(asks: [Watts], limit: Watts) -> Watts {
+  claim is_fair(result, asks, limit)
+
+  var level = 0, spare = Int(limit)
+  loop {
+    invariant 0 <= level <= limit and 0 <= spare
+    invariant if count_above(level, asks) > 0 { level + spare <= limit }
+    invariant spare == limit - total_up_to(level, asks)
+    decreases spare
+
+    short = asks.count(ask => ask > level)
+    proof cost_of_rise(level, 1, asks)
+    if short == 0 or spare < short { return level }
+
+    rise = spare / short
+    proof cost_of_rise(level, rise, asks)
+    level += rise
+    spare = limit - asks.sum(ask => min(ask, level))
+  }
+}
+
+proof fn cost_of_rise(level: Int, rise: Int, asks: [Watts]) {
+  require rise >= 1
+
+  spec cost = total_up_to(level + rise, asks) - total_up_to(level, asks)
+  claim count_above(level, asks) <= cost <= rise * count_above(level, asks)
+  claim if count_above(level + rise, asks) > 0 { rise <= cost }
+
+  if asks.size > 0 { cost_of_rise(level, rise, asks[..asks.size - 1]) }
+}
+
+// A burner that asks for no more than an equal share among those that are asking gets it in full.
+pub proof fn equal_share_is_granted(supply: Supply, burner: Size) {
+  require burner < supply.asks.size
+
+  spec ask = supply.asks[burner]
+  claim if ask * count_above(0, supply.asks) <= supply.limit { supply.granted(burner) == ask }
+
+  cost_of_rise(0, supply.level + 1, supply.asks)
+}
