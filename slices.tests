@@ -1,0 +1,41 @@
+fn supply_for(asks: [Watts], limit: Watts) -> Supply {
+  var mains = Supply.new(asks.size, limit)
+  for burner, ask in asks { mains.ask(burner, ask) }
+  mains
+}
+
+// One whole round of slices, starting at any of them.
+fn round(asks: [Watts], limit: Watts, peak: Watts, start: u32 = 0) -> List<List<Watts>> {
+  mains = supply_for(asks, limit)
+  List.filled_by(round_size(mains), number => {
+    var slice = List<Watts>.filled(asks.size, 0)
+    deal(mains, max(peak, mains.level), u64(number + start), edit slice)
+    slice
+  })
+}
+
+test "nobody takes turns while there's enough" {
+  expect round([2_000, 0, 5_000], 9_000, 5_000) == [[2_000, 0, 5_000]]
+}
+
+test "two big pots alternate while a small one runs steadily" {
+  expect round([6_000, 1_000, 6_000], 7_000, 6_000) == [[6_000, 1_000, 0], [0, 1_000, 6_000]]
+}
+
+test "what a full turn leaves goes to the next in the queue" {
+  expect round([5_000, 5_000, 5_000], 6_000, 5_000)
+    == [[5_000, 1_000, 0], [1_000, 0, 5_000], [0, 5_000, 1_000]]
+}
+
+test "every round gives each burner exactly its grant" (
+  asks: List<Watts>,
+  limit: Watts,
+  peak: Watts,
+  start: u32,
+) {
+  mains = supply_for(asks, limit)
+  slices = round(asks, limit, peak, start)
+  for burner in 0..asks.size {
+    expect slices.sum(slice => slice[burner]) == mains.granted(burner) * slices.size
+  }
+}
