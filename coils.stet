@@ -24,6 +24,14 @@ pub type BurstMicros = Int where 1 <= it <= max_burst_micros
 // A spell of switching at one frequency.
 pub data Burst { hertz: Hertz, micros: BurstMicros }
 
+// These ranges keep the control step's fixed-point products within 64 bits.
+pub type Volts = Int where 12 <= it <= 1_000
+pub type Nanofarads = Int where 10 <= it <= 10_000
+
+// The half-bridge inverter that each coil has, as its data sheet gives it. The default runs on
+// rectified 400 V three-phase mains.
+pub data Rating { bus_volts: Volts = 560, nanofarads: Nanofarads = 540 }
+
 pub port Coils {
   // The power that a coil drew since its last ping, as a mean over one whole step.
   read_milliwatts(burner: Size) -> u32

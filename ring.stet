@@ -8,6 +8,9 @@ import ./fixed { one }
 // error.
 pub const margin_percent = 10
 
+// Below this, not even one cycle would fit in a ring.
+const min_resonance = coils.samples_per_second / ring_size
+
 // Above this, the inverter couldn't keep the margin.
 const max_resonance = coils.max_hertz * 100 / (100 + margin_percent)
 
@@ -26,7 +29,7 @@ const max_roughness = 300
 // Times are counted in 256ths of a sample.
 const ticks_per_sample = 256
 
-pub type Resonance = Int where 1 <= it <= max_resonance
+pub type Resonance = Int where min_resonance <= it <= max_resonance
 
 // The circuit's resistance over its reactance at resonance, or 1/Q, in fixed point.
 pub type Damping = Int where min_damping <= it <= 2 * one

@@ -1,0 +1,118 @@
+// Turns watts into a burst. A series circuit that's fed by a half bridge draws
+//
+//   power = strength × resonance × damping / (damping² + detuning²)
+//
+// where detuning is hertz / resonance - resonance / hertz, and strength is 4V²C/π. Each ping gives
+// the resonance and the damping, so the frequency is solved for, and is right from the first burst
+// of a turn or after a pot slides. Only the strength has to be learned, from the meter.
+
+import ./coils { Burst, BurstMicros, Hertz, Rating, max_burst_micros, max_hertz, step_micros }
+import ./fixed { one }
+import ./ring { Pot }
+import ./supply { Watts }
+
+// The strength follows the meter over about this many bursts.
+const learning_bursts = 16
+
+type RatedNanojoules = Int where 0 <= it < 1 << 34
+type Nanojoules = Int where 0 <= it < 1 << 36
+
+pub type Regulator {
+  rated_strength: RatedNanojoules,
+  strength: Nanojoules,
+  expected_milliwatts: Size = 0,  // What the burst that hasn't been metered yet should draw.
+}
+
+pub fn Regulator.new(rating: Rating) -> Regulator {
+  rated_strength = 4 * rating.bus_volts * rating.bus_volts * rating.nanofarads * 113 / 355
+  var regulator = Regulator { rated_strength, strength: rated_strength }
+  regulator.reset()
+  regulator
+}
+
+// Forgets what was learned. It supposes that the mains is high, so that power starts low and rises.
+pub fn Regulator.reset(edit self) { @strength = @rated_strength * 5 / 4 }
+
+// The burst that comes nearest to these watts. It's none if even the shortest would be too much.
+pub fn Regulator.plan(edit self, pot: Pot, watts: Watts) -> Burst? {
+  claim if result is some(burst) { watts > 0 and burst.hertz * 10 >= pot.resonance * 11 }
+
+  if watts == 0 { return none }
+  burst = try @burst_for(pot, watts)
+  @expected_milliwatts = @milliwatts(pot, burst)
+  burst
+}
+
+// Corrects the strength by what the meter read for the last burst that was planned.
+pub fn Regulator.learn(edit self, milliwatts: u32) {
+  expected = replace(edit @expected_milliwatts, 0)
+  if expected == 0 { return }
+
+  // One wild reading shouldn't keep the pot cold for long.
+  ratio = min(Int(milliwatts) * one / expected, 8 * one)
+  observed = min(@strength * ratio / one, 4 * @rated_strength)
+
+  // Believing a dead meter would run the coil up to full power.
+  if observed < @rated_strength / 2 { return }
+
+  // A surge overdraws the supply, so it's corrected at once.
+  is_surge = ratio > one + one / 8
+  @strength = if is_surge { observed } else { @strength + (observed - @strength) / learning_bursts }
+}
+
+// The most that this pot can be given without coming too near to resonance.
+pub fn Regulator.max_watts(self, pot: Pot) -> Size {
+  @milliwatts(pot, Burst { hertz: min_hertz(pot), micros: max_burst_micros }) / 1_000
+}
+
+fn Regulator.burst_for(self, pot: Pot, watts: Watts) -> Burst? {
+  require watts > 0
+
+  burst_milliwatts = watts * 1_000 * step_micros / max_burst_micros
+  squared = @numerator(pot) / burst_milliwatts * one - pot.damping * pot.damping
+  max_detuning = detuning(pot, max_hertz)
+  if squared < max_detuning * max_detuning {
+    hertz = hertz_for(pot, max(squared, 0)).clamp(min_hertz(pot), max_hertz)
+    return Burst { hertz, micros: max_burst_micros }
+  }
+
+  // The inverter can't switch fast enough to give so little, so the burst is cut short.
+  uncut = Burst { hertz: max_hertz, micros: max_burst_micros }
+  uncut_milliwatts = @milliwatts(pot, uncut)
+  if uncut_milliwatts <= watts * 1_000 { return uncut }
+  micros = try BurstMicros.of(watts * 1_000 * max_burst_micros / uncut_milliwatts)
+  Burst { ..uncut, micros }
+}
+
+// What a burst should draw, as a mean over its step.
+fn Regulator.milliwatts(self, pot: Pot, burst: Burst) -> Size {
+  require burst.hertz >= pot.resonance
+
+  detuned = detuning(pot, burst.hertz)
+  denominator = (pot.damping * pot.damping + detuned * detuned) / one
+  @numerator(pot) / denominator * burst.micros / step_micros
+}
+
+// Strength × resonance × damping, as milliwatts in fixed point.
+fn Regulator.numerator(self, pot: Pot) -> Int {
+  claim 0 <= result < 1 << 50
+
+  @strength * pot.resonance / 1_000_000 * pot.damping
+}
+
+fn min_hertz(pot: Pot) -> Hertz { (pot.resonance * (100 + ring.margin_percent)).ceil_div(100) }
+
+fn detuning(pot: Pot, hertz: Hertz) -> Int {
+  require hertz >= pot.resonance
+  claim 0 <= result < 13 * one
+
+  hertz * one / pot.resonance - pot.resonance * one / hertz
+}
+
+// The frequency above resonance whose detuning has this square.
+fn hertz_for(pot: Pot, squared: Int) -> Int {
+  require 0 <= squared < 1 << 40
+
+  twice_ratio = fixed.square_root(squared) + fixed.square_root(squared + 4 * one * one)
+  pot.resonance * twice_ratio / (2 * one)
+}

@@ -1,0 +1,75 @@
+import random
+
+import ./kitchen { Board, Cookware, iron_griddle, iron_pot, steel_pot }
+
+fn measure(board: Board, cookware: Cookware) -> Pot {
+  var rng = random.new(0)
+  :pot(pot) = ring.recognize(board.ring(cookware, edit rng)) else panic("the pot was missed")
+  pot
+}
+
+// Plans and meters some bursts, and returns the true power of the last.
+fn Regulator.run(edit self, board: Board, cookware: Cookware, watts: Watts, bursts: Int) -> F64 {
+  pot = measure(board, cookware)
+  var drawn = 0.0
+  for _ in 0..bursts {
+    drawn = @plan(pot, watts).map(burst => board.watts(cookware, burst)) else 0.0
+    milliwatts = (drawn * 1_000.0).to_int() else panic("the power isn't a number")
+    @learn(if board.is_meter_working { u32(milliwatts) } else { 0 })
+  }
+
+  drawn
+}
+
+test "the power settles on what's wanted, even if the mains is off its rating" {
+  cookware = each(iron_pot, steel_pot, iron_griddle)
+  board = Board { bus_volts: each(480.0, 560.0, 615.0) }
+  for watts in [1, 20, 100, 135, 150, 200, 1_000, 3_000, 5_000] {
+    var regulator = Regulator.new(Rating {})
+    expect regulator.run(board, cookware, watts, 1) <= F64(watts)
+    expect (regulator.run(board, cookware, watts, 100) - F64(watts)).abs()
+      < 0.2 + F64(watts) / 200.0
+  }
+}
+
+test "a household inverter is regulated too" {
+  var regulator = Regulator.new(Rating { bus_volts: 325, nanofarads: 330 })
+  board = Board { bus_volts: 325.0, nanofarads: 330.0 }
+  expect 1_990.0 < regulator.run(board, steel_pot, 2_000, 100) < 2_010.0
+}
+
+test "once it has learned, the first burst at a new power is right" {
+  var regulator = Regulator.new(Rating {})
+  _ = regulator.run(Board {}, iron_pot, 1_000, 100)
+  expect 5_880.0 < regulator.run(Board {}, each(iron_pot, steel_pot), 6_000, 1) < 6_120.0
+}
+
+test "a pot that's asked for too much gets the most that it can take" {
+  cookware = each(iron_pot, steel_pot, iron_griddle)
+  var regulator = Regulator.new(Rating {})
+  drawn = regulator.run(Board {}, cookware, 4_294_967_295, 100)
+  expect drawn > 6_500.0
+  expect (drawn / F64(regulator.max_watts(measure(Board {}, cookware))) - 1.0).abs() < 0.005
+}
+
+test "a surge is corrected after one burst" {
+  var regulator = Regulator.new(Rating {})
+  _ = regulator.run(Board { bus_volts: 480.0 }, iron_pot, 3_000, 100)
+  expect 2_970.0 < regulator.run(Board { bus_volts: 615.0 }, iron_pot, 3_000, 2) < 3_030.0
+}
+
+test "a dead meter doesn't run the power up" {
+  var regulator = Regulator.new(Rating {})
+  expect 2_300.0 < regulator.run(Board { is_meter_working: false }, iron_pot, 3_000, 500) < 2_500.0
+}
+
+test "it recovers from any readings" (readings: List<u32>) {
+  var regulator = Regulator.new(Rating {})
+  pot = measure(Board {}, iron_pot)
+  for reading in readings {
+    _ = regulator.plan(pot, 3_000)
+    regulator.learn(reading)
+  }
+
+  expect 2_970.0 < regulator.run(Board {}, iron_pot, 3_000, 100) < 3_030.0
+}
