@@ -1,3 +1,145 @@
-// A driver for several induction burners on one supply.
+// A driver for several induction burners on one supply. Provide `coils.Coils`, and call `Hob.step`
+// once in every `coils.step_micros`. Burners are numbered from 0.
 
 pub module
+
+must not panic
+
+import ./coils { Coils, Rating }
+import ./regulator { Regulator }
+import ./ring
+import ./slices
+import ./supply { Supply }
+
+pub type Damping = ring.Damping
+
+pub type Resonance = ring.Resonance
+
+pub type Watts = supply.Watts
+pub type Load = ring.Load
+pub type Pot = ring.Pot
+
+type Burner { request: Watts = 0, load: Load = :no_pot, regulator: Regulator }
+
+// What a burner wants from the supply. Without a pot it wants nothing, but keeps its request.
+fn Burner.ask(self) -> Watts {
+  if @load is :pot(_) { @request } else { 0 }
+}
+
+pub type Hob { burners: List<Burner>, supply: Supply, slice: List<Watts>, slice_number: u64 = 0 }
+  where supply.asks.size == burners.size and slice.size == burners.size
+  claim every number, burner in @burners { @supply.asks[number] == burner.ask() }
+
+// A hob whose burners are all off.
+pub fn Hob.new(burners: Size, limit: Watts, rating: Rating = Rating {}) -> Hob {
+  claim result.size() == burners and result.limit() == limit
+
+  Hob {
+    burners: List.filled(burners, Burner { regulator: Regulator.new(rating) }),
+    supply: Supply.new(burners, limit),
+    slice: List<Watts>.filled(burners, 0),
+  }
+}
+
+// The number of burners.
+pub fn Hob.size(self) -> Size { @burners.size }
+
+pub fn Hob.limit(self) -> Watts { @supply.limit }
+
+// Changes what the supply can give, as when the kitchen moves to a generator.
+pub fn Hob.set_limit(edit self, limit: Watts) {
+  claim @limit() == limit
+
+  @supply.set_limit(limit)
+}
+
+// Sets the power that a burner should give whenever it has a pot. Zero turns it off.
+pub fn Hob.request(edit self, burner: Size, watts: Watts) {
+  require burner < @size()
+  claim every other in 0..@size() {
+    @report(other).requested
+      == if other == burner { watts } else { (old self).report(other).requested }
+  }
+
+  @burners[burner].request = watts
+  @supply.ask(burner, @burners[burner].ask())
+}
+
+pub data Report {
+  load: Load,  // What the latest ping found.
+  requested: Watts,
+  granted: Watts,
+}
+
+pub fn Hob.report(self, burner: Size) -> Report {
+  require burner < @size()
+
+  state = @burners[burner]
+  Report { load: state.load, requested: state.request, granted: @supply.granted(burner) }
+}
+
+// Pings every coil, shares out the supply among the pots that were found, and starts their bursts.
+pub fn Hob.step(edit self) uses Coils {
+  // A coil is only driven if its ping in this step found a pot, and then 10% or more above the
+  // resonance that the ping measured.
+  claim before Coils.drive(burner, burst) {
+    last Coils.ping(burner) returned heard
+      and ring.recognize(heard) is :pot(pot)
+      and burst.hertz * 10 >= pot.resonance * 11
+  }
+
+  // A burner that's switched off stays cold.
+  claim before Coils.drive(burner, _) {
+    burner < (old self).size() and (old self).report(burner).requested > 0
+  }
+
+  // Taking turns never plans more for one slice than the supply can give.
+  claim @slice.sum() <= @limit()
+  claim terminates
+
+  @sense()
+  slices.deal(@supply, @peak_watts(), @slice_number, edit @slice)
+  @slice_number +%= 1
+  @drive()
+}
+
+fn Hob.sense(edit self) {
+  for number in 0..@size() {
+    invariant every at, burner in @burners { @supply.asks[at] == burner.ask() }
+    invariant every at, burner in @burners { burner.request == (old @burners)[at].request }
+    invariant every done in 0..number {
+      last Coils.ping(done) returned heard and ring.recognize(heard) == @burners[done].load
+    }
+
+    edit burner = @burners[number]
+    milliwatts = Coils.read_milliwatts(number)
+    burner.load = ring.recognize(Coils.ping(number))
+    if burner.load is :pot(pot) { burner.regulator.learn(pot, milliwatts) }
+    @supply.ask(number, burner.ask())
+  }
+}
+
+// How hot a rationed burner runs in its turn. If any of them couldn't take that much, it would lose
+// part of its grant.
+fn Hob.peak_watts(self) -> Watts {
+  claim result >= @supply.level
+
+  var peak = @limit()
+  for burner in @burners {
+    if burner.load is :pot(pot) and burner.request > @supply.level {
+      peak = min(peak, min(burner.request, burner.regulator.max_watts(pot)))
+    }
+  }
+
+  max(peak, @supply.level)
+}
+
+fn Hob.drive(edit self) {
+  for number, edit burner in @burners {
+    // The mains may be different by the time that this burner is next used.
+    if @supply.granted(number) == 0 { burner.regulator.reset() }
+
+    :pot(pot) = burner.load else continue
+    if burner.regulator.plan(pot, @slice[number]) is some(burst) { Coils.drive(number, burst) }
+  }
+}

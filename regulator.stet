@@ -17,10 +17,13 @@ const learning_bursts = 16
 type RatedNanojoules = Int where 0 <= it < 1 << 34
 type Nanojoules = Int where 0 <= it < 1 << 36
 
+// What a burst should draw, if its pot stays as it was.
+type Forecast { pot: Pot, milliwatts: Size }
+
 pub type Regulator {
   rated_strength: RatedNanojoules,
   strength: Nanojoules,
-  expected_milliwatts: Size = 0,  // What the burst that hasn't been metered yet should draw.
+  unmetered: Forecast? = none,
 }
 
 pub fn Regulator.new(rating: Rating) -> Regulator {
@@ -39,17 +42,18 @@ pub fn Regulator.plan(edit self, pot: Pot, watts: Watts) -> Burst? {
 
   if watts == 0 { return none }
   burst = try @burst_for(pot, watts)
-  @expected_milliwatts = @milliwatts(pot, burst)
+  @unmetered = Forecast { pot, milliwatts: @milliwatts(pot, burst) }
   burst
 }
 
-// Corrects the strength by what the meter read for the last burst that was planned.
-pub fn Regulator.learn(edit self, milliwatts: u32) {
-  expected = replace(edit @expected_milliwatts, 0)
-  if expected == 0 { return }
+// Corrects the strength by what the meter read for the last burst that was planned. `pot` is from
+// the ping after that burst.
+pub fn Regulator.learn(edit self, pot: Pot, milliwatts: u32) {
+  forecast = @unmetered.take() else return
+  if forecast.milliwatts == 0 or has_moved(forecast.pot, pot) { return }
 
   // One wild reading shouldn't keep the pot cold for long.
-  ratio = min(Int(milliwatts) * one / expected, 8 * one)
+  ratio = min(Int(milliwatts) * one / forecast.milliwatts, 8 * one)
   observed = min(@strength * ratio / one, 4 * @rated_strength)
 
   // Believing a dead meter would run the coil up to full power.
@@ -98,6 +102,12 @@ fn Regulator.numerator(self, pot: Pot) -> Int {
   claim 0 <= result < 1 << 50
 
   @strength * pot.resonance / 1_000_000 * pot.damping
+}
+
+// Whether two pings differ by more than noise would explain.
+fn has_moved(earlier: Pot, later: Pot) -> Bool {
+  (later.resonance - earlier.resonance).abs() > earlier.resonance / 32
+    or (later.damping - earlier.damping).abs() > earlier.damping / 16
 }
 
 fn min_hertz(pot: Pot) -> Hertz { (pot.resonance * (100 + ring.margin_percent)).ceil_div(100) }

@@ -15,7 +15,7 @@ fn Regulator.run(edit self, board: Board, cookware: Cookware, watts: Watts, burs
   for _ in 0..bursts {
     drawn = @plan(pot, watts).map(burst => board.watts(cookware, burst)) else 0.0
     milliwatts = (drawn * 1_000.0).to_int() else panic("the power isn't a number")
-    @learn(if board.is_meter_working { u32(milliwatts) } else { 0 })
+    @learn(pot, if board.is_meter_working { u32(milliwatts) } else { 0 })
   }
 
   drawn
@@ -68,7 +68,7 @@ test "it recovers from any readings" (readings: List<u32>) {
   pot = measure(Board {}, iron_pot)
   for reading in readings {
     _ = regulator.plan(pot, 3_000)
-    regulator.learn(reading)
+    regulator.learn(pot, reading)
   }
 
   expect 2_970.0 < regulator.run(Board {}, iron_pot, 3_000, 100) < 3_030.0

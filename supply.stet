@@ -63,8 +63,23 @@ fn fair_level(asks: [Watts], limit: Watts) -> Watts {
     rise = spare / short
     proof cost_of_rise(level, rise, asks)
     level += rise
-    spare = limit - asks.sum(ask => min(ask, level))
+    spare = spare_at(level, asks, limit)
   }
+}
+
+fn spare_at(level: Watts, asks: [Watts], limit: Watts) -> Watts {
+  proved require total_up_to(level, asks) <= limit
+  claim result == limit - total_up_to(level, asks)
+
+  var spare = Int(limit)
+  for at, ask in asks {
+    invariant spare == limit - total_up_to(level, asks[..at])
+    invariant total_up_to(level, asks[at..]) <= spare <= limit
+
+    spare -= min(ask, level)
+  }
+
+  spare
 }
 
 proof fn cost_of_rise(level: Int, rise: Int, asks: [Watts]) {

@@ -1,0 +1,138 @@
+// The kitchen panics if it's ever driven without a pot or below resonance, so each of these tests
+// checks for that too.
+
+import ./kitchen { Kitchen, aluminum_pot, bare_coil, iron_griddle, iron_pot, spoon, steel_pot }
+
+type Rig { hob: Hob, kitchen: Kitchen }
+
+fn Rig.new(limit: Watts, burners: [(kitchen.Cookware, Watts)]) -> Rig {
+  var rig = Rig { hob: Hob.new(burners.size, limit), kitchen: Kitchen.new(burners.size) }
+  for burner, (cookware, watts) in burners {
+    rig.kitchen.place(burner, cookware)
+    rig.hob.request(burner, watts)
+  }
+
+  rig
+}
+
+// Runs some steps, and returns the mean of what each coil really drew. Noise in the pings moves the
+// true power a little to each side of what was planned.
+fn Rig.run(edit self, steps: Int) -> List<F64> {
+  var means = List.filled(@hob.size(), 0.0)
+  for _ in 0..steps {
+    with Coils = edit @kitchen { @hob.step() }
+    drawn = List.filled_by(@hob.size(), burner => @kitchen.watts(burner))
+    expect drawn.sum() <= F64(@hob.limit()) * 1.03
+    for burner, watts in drawn { means[burner] += watts / F64(steps) }
+  }
+
+  means
+}
+
+// Whether the coils draw these watts, to within 1%, after a fifth of a second.
+fn Rig.settles_at(edit self, expected: [Int]) -> Bool {
+  _ = @run(100)
+  means = @run(60)
+  every burner, watts in expected { (means[burner] - F64(watts)).abs() <= F64(watts) / 100.0 }
+}
+
+test "each pot gets its request when there's enough" {
+  var rig =
+    Rig.new(12_000, [(iron_pot, 5_000), (steel_pot, 60), (iron_griddle, 3_000), (iron_pot, 0)])
+  expect rig.settles_at([5_000, 60, 3_000, 0])
+}
+
+test "what isn't a pot is granted nothing, and stays cold" {
+  var rig = Rig.new(5_000, [(each(spoon, aluminum_pot, bare_coil), 5_000), (iron_pot, 5_000)])
+  expect rig.settles_at([0, 5_000])
+  expect rig.hob.report(0) is Report { load: :no_pot, requested: 5_000, granted: 0, .. }
+}
+
+test "a lifted pot loses its power in the next step, and gets it again when it's put back" {
+  var rig = Rig.new(8_000, [(iron_pot, 6_000), (steel_pot, 6_000)])
+  expect rig.settles_at([4_000, 4_000])
+
+  rig.kitchen.place(0, each(bare_coil, spoon))
+  _ = rig.run(1)
+  expect rig.kitchen.burst(0) is none and rig.hob.report(1).granted == 6_000
+  expect rig.settles_at([0, 6_000])
+
+  rig.kitchen.place(0, iron_pot)
+  expect rig.settles_at([4_000, 4_000])
+}
+
+test "big pots alternate on a stretched supply, and a simmer isn't disturbed" {
+  var rig = Rig.new(7_000, [(iron_pot, 6_000), (steel_pot, 6_000), (iron_pot, 1_000)])
+  expect rig.settles_at([3_000, 3_000, 1_000])
+  for _ in 0..10 {
+    _ = rig.run(1)
+    expect (rig.kitchen.burst(0) is none) != (rig.kitchen.burst(1) is none)
+    expect rig.kitchen.burst(2) is not none
+  }
+}
+
+test "a griddle that can't take a full turn still gets its grant" {
+  var rig = Rig.new(10_000, [(iron_griddle, 10_000), (iron_pot, 10_000)])
+  expect rig.settles_at([5_000, 5_000])
+}
+
+test "a lower limit holds from the next step" {
+  var rig = Rig.new(12_000, [(iron_pot, 6_000), (steel_pot, 6_000)])
+  expect rig.settles_at([6_000, 6_000])
+  rig.hob.set_limit(3_000)
+  expect rig.settles_at([1_500, 1_500])
+  rig.hob.set_limit(0)
+  expect rig.settles_at([0, 0])
+}
+
+test "what was learned in a brownout doesn't overdraw the supply after a power cut" {
+  var rig = Rig.new(5_000, [(iron_pot, 5_000)])
+  rig.kitchen.board.bus_volts = 450.0
+  expect rig.settles_at([5_000])
+  rig.hob.set_limit(0)
+  expect rig.settles_at([0])
+
+  rig.kitchen.board.bus_volts = 600.0
+  rig.hob.set_limit(5_000)
+  expect rig.settles_at([5_000])
+}
+
+test "swapping pots in the middle of a burst doesn't overdraw the supply" {
+  var rig = Rig.new(6_000, [(steel_pot, 6_000)])
+  expect rig.settles_at([6_000])
+  rig.kitchen.place(0, iron_griddle)
+  expect rig.run(5)[0] < 6_060.0
+}
+
+test "a coil whose ring can't be read isn't driven" {
+  var rig = Rig.new(5_000, [(iron_pot, 5_000)])
+  expect rig.settles_at([5_000])
+  rig.kitchen.board.noise_counts = 200
+  expect rig.run(50) == [0.0] and rig.hob.report(0).load == :unreadable
+}
+
+test "a hob may have no burners" {
+  var rig = Rig.new(5_000, [])
+  expect rig.run(2).is_empty()
+}
+
+const shelf = [iron_pot, steel_pot, iron_griddle, aluminum_pot, spoon, bare_coil]
+
+type Position = Int where 0 <= it < 4
+type ShelfPlace = Int where 0 <= it < shelf.size
+type Move = place(Position, ShelfPlace) | request(Position, u16) | set_limit(u16) | wait(u8)
+
+test "no order of moves harms a coil or overdraws the supply" (moves: List<Move>) {
+  var rig =
+    Rig.new(9_000, [(iron_pot, 5_000), (steel_pot, 5_000), (iron_griddle, 800), (spoon, 5_000)])
+  for move in moves {
+    match move {
+      :place(burner, at) => rig.kitchen.place(burner, shelf[at])
+      :request(burner, watts) => rig.hob.request(burner, watts)
+      :set_limit(watts) => rig.hob.set_limit(watts)
+      :wait(steps) => _ = rig.run(steps)
+    }
+
+    _ = rig.run(1)
+  }
+}
