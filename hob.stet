@@ -6,6 +6,7 @@ pub module
 must not panic
 
 import ./coils { Coils, Rating }
+import ./meter { Meter }
 import ./regulator { Regulator }
 import ./ring
 import ./slices
@@ -19,7 +20,7 @@ pub type Watts = supply.Watts
 pub type Load = ring.Load
 pub type Pot = ring.Pot
 
-type Burner { request: Watts = 0, load: Load = :no_pot, regulator: Regulator }
+type Burner { request: Watts = 0, load: Load = :no_pot, regulator: Regulator, meter: Meter }
 
 // What a burner wants from the supply. Without a pot it wants nothing, but keeps its request.
 fn Burner.ask(self) -> Watts {
@@ -35,7 +36,7 @@ pub fn Hob.new(burners: Size, limit: Watts, rating: Rating = Rating {}) -> Hob {
   claim result.size() == burners and result.limit() == limit
 
   Hob {
-    burners: List.filled(burners, Burner { regulator: Regulator.new(rating) }),
+    burners: List.filled(burners, Burner { regulator: Regulator.new(rating), meter: Meter.new() }),
     supply: Supply.new(burners, limit),
     slice: List<Watts>.filled(burners, 0),
   }
@@ -69,13 +70,19 @@ pub data Report {
   load: Load,  // What the latest ping found.
   requested: Watts,
   granted: Watts,
+  actual: Watts,  // What was metered, as a mean over the last round of slices.
 }
 
 pub fn Hob.report(self, burner: Size) -> Report {
   require burner < @size()
 
   state = @burners[burner]
-  Report { load: state.load, requested: state.request, granted: @supply.granted(burner) }
+  Report {
+    load: state.load,
+    requested: state.request,
+    granted: @supply.granted(burner),
+    actual: state.meter.watts,
+  }
 }
 
 // Pings every coil, shares out the supply among the pots that were found, and starts their bursts.
@@ -104,6 +111,7 @@ pub fn Hob.step(edit self) uses Coils {
 }
 
 fn Hob.sense(edit self) {
+  round_size = slices.round_size(@supply)
   for number in 0..@size() {
     invariant every at, burner in @burners { @supply.asks[at] == burner.ask() }
     invariant every at, burner in @burners { burner.request == (old @burners)[at].request }
@@ -113,6 +121,7 @@ fn Hob.sense(edit self) {
 
     edit burner = @burners[number]
     milliwatts = Coils.read_milliwatts(number)
+    burner.meter.record(milliwatts, round_size)
     burner.load = ring.recognize(Coils.ping(number))
     if burner.load is :pot(pot) { burner.regulator.learn(pot, milliwatts) }
     @supply.ask(number, burner.ask())

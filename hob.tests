@@ -111,6 +111,38 @@ test "a coil whose ring can't be read isn't driven" {
   expect rig.run(50) == [0.0] and rig.hob.report(0).load == :unreadable
 }
 
+test "a burner that's taking turns reports a steady power" {
+  var rig = Rig.new(7_000, List.filled(7, (steel_pot, Watts(6_000))))
+  _ = rig.run(1_000)
+  for _ in 0..30 {
+    _ = rig.run(1)
+    for burner in 0..7 { expect 990 <= rig.hob.report(burner).actual <= 1_010 }
+  }
+}
+
+test "the report shows what was metered, even if that's less than the grant" {
+  var rig = Rig.new(12_000, [(iron_griddle, 12_000)])
+  _ = rig.run(100)
+  drawn = rig.kitchen.watts(0)
+  _ = rig.run(1)
+  expect rig.hob.report(0).granted == 12_000 and 6_800.0 < drawn < 7_100.0
+  expect (F64(rig.hob.report(0).actual) - drawn).abs() <= 0.5
+
+  rig.kitchen.board.is_meter_working = false
+  _ = rig.run(1)
+  expect rig.hob.report(0).actual == 0
+}
+
+test "a lifted pot reports its last half burst, and then nothing" {
+  var rig = Rig.new(9_000, [(iron_pot, 4_000)])
+  _ = rig.run(100)
+  rig.kitchen.place(0, bare_coil)
+  _ = rig.run(1)
+  expect 1_980 <= rig.hob.report(0).actual <= 2_040
+  _ = rig.run(1)
+  expect rig.hob.report(0).actual == 0
+}
+
 test "a hob may have no burners" {
   var rig = Rig.new(5_000, [])
   expect rig.run(2).is_empty()
