@@ -3,6 +3,8 @@
 
 pub module
 
+part laws
+
 must not panic
 
 import ./coils { Coils, Rating }
@@ -102,6 +104,17 @@ pub fn Hob.step(edit self) uses Coils {
 
   // Taking turns never plans more for one slice than the supply can give.
   claim @slice.sum() <= @limit()
+
+  // Every coil is pinged, and the settings are left alone.
+  claim @size() == (old self).size() and @limit() == (old self).limit()
+  claim every burner in 0..@size() {
+    last Coils.ping(burner) returned heard and @report(burner).load == ring.recognize(heard)
+  }
+
+  claim every burner in 0..@size() {
+    @report(burner).requested == (old self).report(burner).requested
+  }
+
   claim terminates
 
   @sense()
