@@ -1,0 +1,70 @@
+// A morning in the langar: four burners share 12 kW, and volunteers move the pots around.
+
+import hob { Hob }
+import hob/coils { Coils }
+import hob/kitchen { Kitchen }
+
+const dishes: List<Text> = ["dal", "rice", "roti", "chai"]
+const dal = 0
+const rice = 1
+const roti = 2
+const chai = 3
+
+type Langar { hob: Hob, kitchen: Kitchen }
+
+fn main() {
+  var langar = Langar { hob: Hob.new(dishes.size, 12_000), kitchen: Kitchen.new(dishes.size) }
+
+  langar.kitchen.place(dal, kitchen.iron_pot)
+  langar.hob.request(dal, 7_000)
+  langar.kitchen.place(chai, kitchen.steel_pot)
+  langar.hob.request(chai, 1_500)
+  langar.show("The dal and the chai go on")
+
+  langar.kitchen.place(rice, kitchen.steel_pot)
+  langar.hob.request(rice, 6_000)
+  langar.kitchen.place(roti, kitchen.iron_griddle)
+  langar.hob.request(roti, 6_000)
+  langar.show("Rice and roti join them, and the big three take turns")
+
+  langar.kitchen.place(dal, kitchen.spoon)
+  langar.show("The dal is carried out, and its spoon is left behind")
+
+  langar.hob.set_limit(5_000)
+  langar.show("The kitchen moves to the generator")
+}
+
+fn Langar.step(edit self) {
+  claim never allocates
+
+  with Coils = edit @kitchen { @hob.step() }
+}
+
+// Cooks for half a second, and then prints each burner's report and its next few slices.
+fn Langar.show(edit self, title: Str) {
+  for _ in 0..250 { @step() }
+
+  var rows = List.filled_by(dishes.size, burner => describe(dishes[burner], @hob.report(burner)))
+  for _ in 0..6 {
+    @step()
+    for burner, edit row in rows {
+      kilohertz = @kitchen.burst(burner).map(burst => (F64(burst.hertz) / 1_000.0).to_fixed(1))
+      row.add((kilohertz else "-").pad_start(6))
+    }
+  }
+
+  Console.print("{title} (limit {@hob.limit()} W)")
+  Console.print("        load      asked  granted   actual  kHz in each slice")
+  Console.print("{rows.join("\n")}\n")
+}
+
+fn describe(dish: Str, report: hob.Report) -> Text {
+  load = match report.load {
+    :pot(_) => "pot"
+    :no_pot => "no pot"
+    :unreadable => "fault"
+  }
+
+  watts = [report.requested, report.granted, report.actual].map(each => "{each}".pad_start(9))
+  "  {dish.pad_end(6)}{load.pad_end(6)}{watts.join("")}"
+}
