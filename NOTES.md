@@ -12,3 +12,14 @@
 4. Granted watts never total more than the supply limit, on average or in any one slice.
 5. If I ask for no more than an equal share, I get it in full.
 6. A pot gets the watts that it was granted, if it can take them, and the power that I'm shown is what was metered.
+
+## Other rules that a user would notice
+- A suitable pot is one that brings the coil's Q down to 10 or less. Aluminum doesn't, and stays cold.
+- A ring that's too faint, noisy or lopsided, dies within three half cycles, or is outside about 12 to 90 kHz is reported as `unreadable`, and its coil isn't driven.
+- A pot that's put back heats again at once, however long it was away.
+- Burners that go short are all granted the same whole number of watts. Only they take turns.
+- A turn is no hotter than the smallest request among those burners, or than the weakest of their pots can take. So on a supply that's only a little short, they alternate between higher and lower power without switching off.
+- A pot that can't take its grant gets the most that it can, and its report shows the difference. The rest isn't passed on to others.
+- Power below what 100 kHz gives, about 150 W, comes from shorter bursts.
+- A burner starts at about 80% of its grant, in case the mains is high, and rises over a tenth of a second.
+- A meter that reads under half of what the inverter's rating predicts is reported, but isn't used to raise the power.
