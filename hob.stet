@@ -5,7 +5,9 @@ pub module
 
 part laws
 
-must not panic
+// `must not panic` would also bind each provider of the coils, and the simulated one panics on
+// purpose.
+must only panic explicitly
 
 import ./coils { Coils, Rating }
 import ./meter { Meter }
