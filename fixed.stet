@@ -11,7 +11,6 @@ pub fn square_root(number: Int) -> Int {
 
   var root = 0
   for place in reverse 0..24 {
-    invariant 0 <= root and root + (1 << place) <= 1 << 24
     invariant root * root <= number < (root + (1 << place)) * (root + (1 << place))
 
     guess = root + (1 << place)

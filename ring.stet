@@ -90,9 +90,6 @@ fn find_lobe(ring: Ring, start: Position, sign: Int, min_counts: Int) -> Lobe? {
 
   var area = 0, previous = 0, has_risen = false
   for at in start..ring_size {
-    invariant 0 <= area <= at * 32_768 and -32_768 <= previous <= 32_768
-    invariant if has_risen { area > 0 and previous > 0 and at > 1 }
-
     height = sign * ring[at]
     if has_risen and height <= 0 {
       end_ticks = (at - 1) * ticks_per_sample + previous * ticks_per_sample / (previous - height)

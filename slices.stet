@@ -32,6 +32,8 @@ pub fn deal(supply: Supply, peak: Watts, number: u64, edit slice: [Watts]) {
 
     invariant 0 <= place < places
     invariant place == first + queued - if has_wrapped { places } else { 0 }
+
+    // The places before p take min(p * peak, pool) between them, so a full circle takes the pool.
     invariant slice[..burner].sum()
       == total_up_to(supply.level, supply.asks[..burner])
         - queued * supply.level

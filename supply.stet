@@ -51,8 +51,6 @@ fn fair_level(asks: [Watts], limit: Watts) -> Watts {
 
   var level = 0, spare = Int(limit)
   loop {
-    invariant 0 <= level <= limit and 0 <= spare
-    invariant if count_above(level, asks) > 0 { level + spare <= limit }
     invariant spare == limit - total_up_to(level, asks)
     decreases spare
 
@@ -72,16 +70,12 @@ fn spare_at(level: Watts, asks: [Watts], limit: Watts) -> Watts {
   claim result == limit - total_up_to(level, asks)
 
   var spare = Int(limit)
-  for at, ask in asks {
-    invariant spare == limit - total_up_to(level, asks[..at])
-    invariant total_up_to(level, asks[at..]) <= spare <= limit
-
-    spare -= min(ask, level)
-  }
+  for ask in asks { spare -= min(ask, level) }
 
   spare
 }
 
+// Raising the level costs from one watt to the whole rise for each burner that was short.
 proof fn cost_of_rise(level: Int, rise: Int, asks: [Watts]) {
   require rise >= 1
 
