@@ -38,6 +38,9 @@ pub type Hob { burners: List<Burner>, supply: Supply, slice: List<Watts>, slice_
 // A hob whose burners are all off.
 pub fn Hob.new(burners: Size, limit: Watts, rating: Rating = Rating {}) -> Hob {
   claim result.size() == burners and result.limit() == limit
+  claim every burner in 0..burners {
+    result.report(burner) == Report { load: :no_pot, requested: 0, granted: 0, actual: 0 }
+  }
 
   Hob {
     burners: List.filled(burners, Burner { regulator: Regulator.new(rating), meter: Meter.new() }),
@@ -55,6 +58,12 @@ pub fn Hob.limit(self) -> Watts { @supply.limit }
 pub fn Hob.set_limit(edit self, limit: Watts) {
   claim @limit() == limit
 
+  // Only the supply changes, so every burner keeps its request, its pot and what it has learned.
+  claim identical(self, Hob { ..old self, supply: @supply })
+  claim every burner in 0..@size() {
+    @report(burner).requested == (old self).report(burner).requested
+  }
+
   @supply.set_limit(limit)
 }
 
@@ -64,6 +73,13 @@ pub fn Hob.request(edit self, burner: Size, watts: Watts) {
   claim every other in 0..@size() {
     @report(other).requested
       == if other == burner { watts } else { (old self).report(other).requested }
+  }
+
+  // Nothing else changes, apart from the grants.
+  claim @size() == (old self).size() and @limit() == (old self).limit()
+  claim @slice_number == old @slice_number
+  claim every number, state in @burners {
+    identical(state, Burner { ..(old @burners)[number], request: state.request })
   }
 
   @burners[burner].request = watts

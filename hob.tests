@@ -85,6 +85,16 @@ test "a lower limit holds from the next step" {
   expect rig.settles_at([0, 0])
 }
 
+test "a request leaves the limit alone, and a limit leaves the requests alone" {
+  watts = each(0, 70_001, 4_294_967_295)
+  var rig = Rig.new(5_000, [(iron_pot, watts), (steel_pot, 1_000)])
+  expect rig.hob.limit() == 5_000
+  expect rig.settles_at([min(watts, 4_000), 1_000])
+
+  rig.hob.set_limit(each(0, 500, 4_294_967_295))
+  expect rig.hob.report(0).requested == watts and rig.hob.report(1).requested == 1_000
+}
+
 test "what was learned in a brownout doesn't overdraw the supply after a power cut" {
   var rig = Rig.new(5_000, [(iron_pot, 5_000)])
   rig.kitchen.board.bus_volts = 450.0
