@@ -42,6 +42,8 @@ pub fn Hob.new(burners: Size, limit: Watts, rating: Rating = Rating {}) -> Hob {
     result.report(burner) == Report { load: :no_pot, requested: 0, granted: 0, actual: 0 }
   }
 
+  claim every burner in result.burners { burner.regulator.is_rated_for(rating) }
+
   Hob {
     burners: List.filled(burners, Burner { regulator: Regulator.new(rating), meter: Meter.new() }),
     supply: Supply.new(burners, limit),
@@ -131,6 +133,10 @@ pub fn Hob.step(edit self) uses Coils {
 
   claim every burner in 0..@size() {
     @report(burner).requested == (old self).report(burner).requested
+  }
+
+  claim every number, burner in @burners {
+    burner.regulator.rated_strength == (old @burners)[number].regulator.rated_strength
   }
 
   claim terminates

@@ -42,6 +42,25 @@ test "each pot gets its request when there's enough" {
   expect rig.settles_at([5_000, 60, 3_000, 0])
 }
 
+// Learning would hide a rating that's only a little wrong, so this looks at the first burst too.
+test "a pot starts at 80% of its grant and then gets it all, whatever the inverter's rating" {
+  (bus_volts, nanofarads, watts) =
+    each((48, 2_000, 100), (325, 540, 2_000), (560, 330, 3_000), (1_000, 680, 20_000))
+  board = kitchen.Board { bus_volts: F64(bus_volts), nanofarads: F64(nanofarads) }
+  var rig = Rig {
+    hob: Hob.new(2, 2 * watts, Rating { bus_volts, nanofarads }),
+    kitchen: Kitchen.new(2, board),
+  }
+
+  for burner in 0..2 {
+    rig.kitchen.place(burner, steel_pot)
+    rig.hob.request(burner, watts)
+  }
+
+  for drawn in rig.run(1) { expect 0.78 < drawn / F64(watts) < 0.82 }
+  expect rig.settles_at([watts, watts])
+}
+
 test "what isn't a pot is granted nothing, and stays cold" {
   var rig = Rig.new(5_000, [(each(spoon, aluminum_pot, bare_coil), 5_000), (iron_pot, 5_000)])
   expect rig.settles_at([0, 5_000])

@@ -21,12 +21,22 @@ type Nanojoules = Int where 0 <= it < 1 << 36
 type Forecast { pot: Pot, milliwatts: Size }
 
 pub type Regulator {
-  rated_strength: RatedNanojoules,
+  pub readonly rated_strength: RatedNanojoules,
   strength: Nanojoules,
   unmetered: Forecast? = none,
 }
+  // No run of readings takes the strength far from the rating.
+  claim @rated_strength / 2 <= @strength <= 4 * @rated_strength
+
+// The rated strength is 4V²C/π rounded down, where π is between 3.14159 and 3.1416.
+pub spec fn Regulator.is_rated_for(self, rating: Rating) -> Bool {
+  scaled = 400_000 * rating.bus_volts * rating.bus_volts * rating.nanofarads
+  @rated_strength * 314_159 <= scaled < (@rated_strength + 1) * 314_160
+}
 
 pub fn Regulator.new(rating: Rating) -> Regulator {
+  claim result.is_rated_for(rating)
+
   rated_strength = 4 * rating.bus_volts * rating.bus_volts * rating.nanofarads * 113 / 355
   var regulator = Regulator { rated_strength, strength: rated_strength }
   regulator.reset()

@@ -63,6 +63,14 @@ test "a dead meter doesn't run the power up" {
   expect 2_300.0 < regulator.run(Board { is_meter_working: false }, iron_pot, 3_000, 500) < 2_500.0
 }
 
+test "a meter is believed down to half of what the rating predicts, and no further" {
+  // These mains give 48% and 52% of the rated power.
+  var under = Regulator.new(Rating {}), over = Regulator.new(Rating {})
+  first = under.run(Board { bus_volts: 388.0 }, iron_pot, 3_000, 1)
+  expect under.run(Board { bus_volts: 388.0 }, iron_pot, 3_000, 100) == first
+  expect 2_970.0 < over.run(Board { bus_volts: 404.0 }, iron_pot, 3_000, 100) < 3_030.0
+}
+
 test "it recovers from any readings" (readings: List<u32>) {
   var regulator = Regulator.new(Rating {})
   pot = measure(Board {}, iron_pot)
