@@ -14,7 +14,7 @@
 6. A pot gets the watts that it was granted, if it can take them, and the power that I'm shown is what was metered.
 
 ## Other rules that a user would notice
-- A suitable pot is one that brings the coil's Q down to 10 or less. Aluminum doesn't, and stays cold.
+- A suitable pot is one that brings the coil's Q down to 10 or less. Aluminum doesn't, and stays cold. The line is on the measured Q, so a pan between 9.7 and 10.2 may go either way, and so may one from 9 up if it rings above 40 kHz.
 - A ring that's too faint, noisy or lopsided, dies within three half cycles, or is outside about 12 to 90 kHz is reported as `unreadable`, and its coil isn't driven.
 - A pot that's put back heats again at once, however long it was away.
 - Burners that go short are all granted the same whole number of watts. Only they take turns.

@@ -67,6 +67,14 @@ test "what isn't a pot is granted nothing, and stays cold" {
   expect rig.hob.report(0) is Report { load: :no_pot, requested: 5_000, granted: 0, .. }
 }
 
+test "a pan whose Q is just under 10 is heated, and one that's just over stays cold" {
+  // At resonance, 54 µH and 540 nF have a reactance of 10 ohms.
+  under = kitchen.Cookware { microhenries: 54.0, ohms: 1.03, is_suitable: true }
+  over = kitchen.Cookware { microhenries: 54.0, ohms: 0.98, is_suitable: false }
+  var rig = Rig.new(9_000, [(under, 3_000), (over, 3_000)])
+  expect rig.settles_at([3_000, 0])
+}
+
 test "a lifted pot loses its power in the next step, and gets it again when it's put back" {
   var rig = Rig.new(8_000, [(iron_pot, 6_000), (steel_pot, 6_000)])
   expect rig.settles_at([4_000, 4_000])

@@ -14,7 +14,8 @@ const min_resonance = coils.samples_per_second / ring_size
 // Above this, the inverter couldn't keep the margin.
 const max_resonance = coils.max_hertz * 100 / (100 + margin_percent)
 
-// A pot damps a coil by a quarter or more. A spoon or an aluminum pan stays under a twentieth.
+// A Q of 10. A usual pot damps a coil by a quarter or more, and a spoon or an aluminum pan by under
+// a twentieth.
 const min_damping = one / 10
 
 // In a ring that starts fainter than this, noise could pass for fading, and a spoon for a pot.
@@ -33,6 +34,12 @@ pub type Resonance = Int where min_resonance <= it <= max_resonance
 
 // The circuit's resistance over its reactance at resonance, or 1/Q, in fixed point.
 pub type Damping = Int where min_damping <= it <= 2 * one
+
+// The line between a pot and no pot is at a measured Q of 10, to the last place of the damping.
+pub proof fn pots_have_a_q_up_to_ten(damping: Int) {
+  require 0 <= damping <= 2 * one
+  claim (Damping.of(damping) is not none) == (10 * (damping + 1) > one)
+}
 
 pub data Pot { resonance: Resonance, damping: Damping }
 

@@ -18,6 +18,13 @@ fn ring_of(cookware: Cookware, seed: Int = 0, noise_counts: u8 = 4) -> Ring {
   Board { noise_counts }.ring(cookware, edit rng)
 }
 
+// Cookware that gives the usual board this resonance and this Q.
+fn cookware_with(hertz: Int, q: F64) -> Cookware {
+  omega = tau * F64(hertz)
+  reactance = 1.0 / (omega * Board {}.nanofarads * 1e-9)
+  Cookware { microhenries: reactance / omega * 1e6, ohms: reactance / q, is_suitable: q <= 10.0 }
+}
+
 fn flawed_ring(cookware: Cookware, flaws: Flaws, seed: Int) -> Ring {
   var ring = ring_of(cookware, seed, flaws.noise)
   if flaws.spike is some((at, counts)) { ring[at] += i16(counts) }
@@ -52,6 +59,46 @@ test "a pot is still found through 16 counts of noise" {
 test "a spoon, an aluminum pot and a bare coil are no pot" {
   cookware = each(spoon, aluminum_pot, bare_coil)
   for seed in 0..500 { expect recognize(ring_of(cookware, seed, 16)) == :no_pot }
+}
+
+// A fast ring has few samples in a lobe, so its areas are coarse. That errs toward staying cold.
+test "a Q of 9.7 is a pot up to 40 kHz, and a Q of 9 is up to 90 kHz" {
+  for hertz in 12_000..=90_000 by 100 {
+    cookware = cookware_with(hertz, if hertz <= 40_000 { 9.7 } else { 9.0 })
+    for seed in 0..5 { expect recognize(ring_of(cookware, hertz + seed)) is :pot(_) }
+  }
+}
+
+test "a Q of 10.2 is no pot, and nor is a Q of 10.7 through 16 counts of noise" {
+  for hertz in 12_000..=90_000 by 100 {
+    for seed in 0..5 {
+      expect recognize(ring_of(cookware_with(hertz, 10.2), hertz + seed)) == :no_pot
+      expect recognize(ring_of(cookware_with(hertz, 10.7), hertz + seed, 16)) is not :pot(_)
+    }
+  }
+}
+
+test "a pot is measured within 2% at any resonance and any Q" {
+  q = each(1.5, 2.5, 4.0, 6.0, 9.0)
+  for hertz in 13_000..=88_000 by 100 {
+    :pot(pot) = recognize(ring_of(cookware_with(hertz, q), hertz)) else panic("the pot was missed")
+    expect (pot.resonance - hertz).abs() * 50 < hertz
+  }
+}
+
+test "a ring that's too slow or too fast, or dies at once, is unreadable" {
+  (hertz, q) = each((11_500, 4.0), (92_000, 4.0), (200_000, 4.0), (30_000, 1.1))
+  expect recognize(ring_of(cookware_with(hertz, q))) == :unreadable
+}
+
+test "a ring that's a little faint or lopsided is read, and one that's more so is unreadable" {
+  clean = Flaws { noise: 0, offset: 0, gain: none, spike: none }
+  expect recognize(flawed_ring(steel_pot, Flaws { ..clean, gain: 38 }, 0)) is :pot(_)
+  expect recognize(flawed_ring(steel_pot, Flaws { ..clean, gain: 32 }, 0)) == :unreadable
+
+  sign = each(1, -1)
+  expect recognize(flawed_ring(steel_pot, Flaws { ..clean, offset: sign * 110 }, 0)) is :pot(_)
+  expect recognize(flawed_ring(steel_pot, Flaws { ..clean, offset: sign * 160 }, 0)) == :unreadable
 }
 
 test "a flat line is unreadable" {
