@@ -56,7 +56,7 @@ For any number of burners, and whatever the coils answer (hob.stet and laws.stet
 These are tested against the simulation, and never on real hardware:
 - **Telling a pot from a spoon,** an aluminum pot or a bare coil, even with noise, an offset or the wrong gain in the converter. Catching a lifted pot in the next step rests on this.
 - **The measurement.** For the three simulated pots it's within 1% of the true resonance, and for generated cookware it's within the 10% margin.
-- **Turning grants into heat.** A round of slices gives each burner exactly its grant. True power settles within 1% of that in a fifth of a second, if the pot can take it.
+- **Turning grants into heat.** A round of slices gives each burner exactly its grant. After 100 rounds, true power averages within 1% of that, give or take 0.2 W, if the pot can take it. A round has one step for each pot that's taking turns, so that's a fifth of a second if none is, 0.8 s for four and 2.4 s for twelve.
 - **The power that's reported** is what was metered.
 
 The limit is on granted watts, so leave some room below the breaker's rating. With the simulation's usual noise, one slice's true draw can be up to 3% over, and noisier coils, a surge or a wrong meter add to that.

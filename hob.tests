@@ -98,6 +98,46 @@ test "big pots alternate on a stretched supply, and a simmer isn't disturbed" {
   }
 }
 
+// A pot that takes the whole supply has one burst in a round to learn from, so it rises the
+// slowest.
+test "pots that take turns rise from 80% of their grants, to 97% in 50 rounds and 99% in 100" {
+  pots = each(1, 2, 4, 12)
+  cookware = each(iron_pot, steel_pot, iron_griddle)
+  var rig = Rig.new(7_000, List.filled(pots, (cookware, Watts(7_000))))
+  grant = F64(7_000 / pots)
+
+  for drawn in rig.run(pots) { expect 0.78 < drawn / grant < 0.82 }
+  _ = rig.run(49 * pots)
+  for drawn in rig.run(pots) { expect 0.97 < drawn / grant < 1.01 }
+  _ = rig.run(49 * pots)
+  for drawn in rig.run(60 * pots) { expect 0.99 < drawn / grant < 1.01 }
+}
+
+type PotKind = Int where 0 <= it < 3
+
+// Even the griddle can take this much when the mains is at its lowest.
+type ModestWatts = Int where 0 <= it <= 5_000
+type MainsVolts = Int where 480 <= it <= 615
+type Stove = List<(PotKind, ModestWatts)> where it.size <= 5
+
+test "any pots are within 1% and 0.2 W of their grants after 100 rounds" (
+  stove: Stove,
+  limit: u16,
+  volts: MainsVolts,
+) {
+  var rig = Rig.new(limit, stove.map(((kind, watts)) => (shelf[kind], Watts(watts))))
+  rig.kitchen.board.bus_volts = F64(volts)
+
+  _ = rig.run(1)
+  reports = List.filled_by(stove.size, burner => rig.hob.report(burner))
+  round = max(reports.count(report => report.granted < report.requested), 1)
+  _ = rig.run(100 * round - 1)
+  for burner, drawn in rig.run(60 * round) {
+    grant = F64(reports[burner].granted)
+    expect (drawn - grant).abs() <= grant / 100.0 + 0.2
+  }
+}
+
 test "a griddle that can't take a full turn still gets its grant" {
   var rig = Rig.new(10_000, [(iron_griddle, 10_000), (iron_pot, 10_000)])
   expect rig.settles_at([5_000, 5_000])
