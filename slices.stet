@@ -11,6 +11,22 @@ pub fn round_size(supply: Supply) -> Size {
   max(supply.asks.count(ask => ask > supply.level), 1)
 }
 
+// A rationed burner's place in the queue, in the slice with this number.
+pub spec fn place_of(supply: Supply, number: Int, burner: Int) -> Int {
+  require 0 <= burner <= supply.asks.size
+
+  (number + count_above(supply.level, supply.asks[..burner])) % round_size(supply)
+}
+
+// A burner's watts in the slice with this number, if no turn is hotter than `peak`.
+pub spec fn dealt(supply: Supply, peak: Int, number: Int, burner: Int) -> Int {
+  require 0 <= burner < supply.asks.size
+
+  if supply.asks[burner] <= supply.level { return supply.asks[burner] }
+  left = round_size(supply) * supply.level - place_of(supply, number, burner) * peak
+  max(min(left, peak), 0)
+}
+
 // Sets each burner's watts for the slice with this number. Rationed burners queue for the pool, and
 // each takes up to `peak` of what's left. The queue moves around by one place in each slice.
 pub fn deal(supply: Supply, peak: Watts, number: u64, edit slice: [Watts]) {
@@ -19,6 +35,8 @@ pub fn deal(supply: Supply, peak: Watts, number: u64, edit slice: [Watts]) {
   claim every burner, ask in supply.asks {
     if ask <= supply.level { slice[burner] == ask } else { slice[burner] <= peak }
   }
+
+  claim every burner, watts in slice { watts == dealt(supply, peak, number, burner) }
 
   places = round_size(supply)
   proof pool_is_granted(supply.level, supply.asks)
@@ -48,12 +66,79 @@ pub fn deal(supply: Supply, peak: Watts, number: u64, edit slice: [Watts]) {
       }
     }
 
+    invariant every done in 0..burner { slice[done] == dealt(supply, peak, number, done) }
+
+    proof wraps_once(number, queued, places)
+    prove place == place_of(supply, number, burner)
     if ask <= supply.level {
       slice[burner] = ask
     } else {
       slice[burner] = Int((pool - i128(place) * peak).clamp(0, peak))
       place = if place + 1 < places { place + 1 } else { 0 }
     }
+  }
+}
+
+// Any whole round gives each burner exactly its grant, if the grants and the peak stay the same.
+pub proof fn a_round_gives_the_grant(supply: Supply, peak: Watts, start: u64, burner: Size) {
+  require burner < supply.asks.size and peak >= supply.level
+  claim range_list(0, round_size(supply)).sum(later => dealt(supply, peak, start + later, burner))
+    == round_size(supply) * supply.granted(burner)
+
+  if supply.asks[burner] > supply.level {
+    part_of_a_round(supply, peak, start, burner, round_size(supply))
+  }
+}
+
+// In any round, each burner has a slice of at least its grant, even if the peak keeps changing.
+pub proof fn every_round_has_a_turn(supply: Supply, start: u64, burner: Size) {
+  require burner < supply.asks.size
+
+  spec places = round_size(supply)
+  spec wait = (places - place_of(supply, start, burner)) % places
+
+  claim 0 <= wait < places
+  claim every peak: Watts {
+    if peak >= supply.level {
+      dealt(supply, peak, start + wait, burner) >= supply.granted(burner)
+    }
+  }
+
+  wraps_once(start + count_above(supply.level, supply.asks[..burner]), wait, places)
+}
+
+// The places before p take min(p * peak, pool) between them, so a run of places takes a difference.
+proof fn part_of_a_round(supply: Supply, peak: Watts, start: u64, burner: Size, count: Int) {
+  require burner < supply.asks.size and supply.asks[burner] > supply.level
+  require peak >= supply.level and 0 <= count <= round_size(supply)
+
+  spec places = round_size(supply)
+  spec pool = places * supply.level
+  spec first = place_of(supply, start, burner)
+
+  claim range_list(0, count).sum(later => dealt(supply, peak, start + later, burner))
+    == min(place_of(supply, start + count, burner) * peak, pool)
+      - min(first * peak, pool)
+      + if first + count >= places { pool } else { 0 }
+
+  if count > 0 {
+    spec ahead = count_above(supply.level, supply.asks[..burner])
+    part_of_a_round(supply, peak, start, burner, count - 1)
+    wraps_once(start + ahead, count - 1, places)
+    wraps_once(start + ahead, count, places)
+  }
+}
+
+proof fn wraps_once(number: Int, more: Int, places: Int) {
+  require number >= 0 and 0 <= more <= places and places >= 1
+
+  spec moved = number % places + more
+  claim (number + more) % places == if moved < places { moved } else { moved - places }
+
+  if moved < places {
+    division_is_unique(number + more, places, number / places, moved)
+  } else {
+    division_is_unique(number + more, places, number / places + 1, moved - places)
   }
 }
 
