@@ -6,6 +6,8 @@
 // the resonance and the damping, so the frequency is solved for, and is right from the first burst
 // of a turn or after a pot slides. Only the strength has to be learned, from the meter.
 
+part proofs/regulator
+
 import ./coils { Burst, BurstMicros, Hertz, Rating, max_burst_micros, max_hertz, step_micros }
 import ./fixed { one }
 import ./ring { Pot }
@@ -46,9 +48,36 @@ pub fn Regulator.new(rating: Rating) -> Regulator {
 // Forgets what was learned. It supposes that the mains is high, so that power starts low and rises.
 pub fn Regulator.reset(edit self) { @strength = @rated_strength * 5 / 4 }
 
+// The equation at the top of this file, as a mean over a step. It's only rounded at the end.
+pub spec fn Regulator.ideal_milliwatts(self, pot: Pot, hertz: Hertz, micros: Int) -> Int {
+  // Both terms of the impedance are multiplied by this, and by `one`, to make them whole numbers.
+  product = hertz * pot.resonance
+  damped = pot.damping * product
+  detuned = one * (hertz * hertz - pot.resonance * pot.resonance)
+
+  // The divisor is never 0. Saying so here saves proving it in every claim.
+  @strength * pot.resonance * damped * product * one * micros
+    / max(1_000_000 * step_micros * (damped * damped + detuned * detuned), 1)
+}
+
+// By that equation, the burst is at most 1% over these watts. It's at most 1% and a microsecond
+// under them, unless it's the hottest that keeps 10% above resonance.
+pub spec fn Regulator.gives(self, pot: Pot, burst: Burst, watts: Int) -> Bool {
+  is_hottest = burst.micros == max_burst_micros and (burst.hertz - 1) * 10 < pot.resonance * 11
+
+  @ideal_milliwatts(pot, burst.hertz, burst.micros) <= 1_010 * watts
+    and (is_hottest or @ideal_milliwatts(pot, burst.hertz, burst.micros + 1) >= 990 * watts)
+}
+
+// Even one microsecond at the highest frequency would give 99% of these watts, or more.
+pub spec fn Regulator.is_too_little(self, pot: Pot, watts: Int) -> Bool {
+  watts == 0 or @ideal_milliwatts(pot, max_hertz, 1) >= 990 * watts
+}
+
 // The burst that comes nearest to these watts. It's none if even the shortest would be too much.
 pub fn Regulator.plan(edit self, pot: Pot, watts: Watts) -> Burst? {
   claim if result is some(burst) { watts > 0 and burst.hertz * 10 >= pot.resonance * 11 }
+  claim if result is some(burst) { @gives(pot, burst, watts) } else { @is_too_little(pot, watts) }
 
   if watts == 0 { return none }
   burst = try @burst_for(pot, watts)
@@ -81,19 +110,29 @@ pub fn Regulator.max_watts(self, pot: Pot) -> Size {
 
 fn Regulator.burst_for(self, pot: Pot, watts: Watts) -> Burst? {
   require watts > 0
+  claim if result is some(burst) { @gives(pot, burst, watts) } else { @is_too_little(pot, watts) }
 
   burst_milliwatts = watts * 1_000 * step_micros / max_burst_micros
   squared = @numerator(pot) / burst_milliwatts * one - pot.damping * pot.damping
   max_detuning = detuning(pot, max_hertz)
   if squared < max_detuning * max_detuning {
     hertz = hertz_for(pot, max(squared, 0)).clamp(min_hertz(pot), max_hertz)
+    proof detuning_is_near(pot, hertz)
+    proof hertz_for_is_near(pot, max(squared, 0), hertz)
+    proof whole_burst_is_near(self, pot, watts, hertz)
     return Burst { hertz, micros: max_burst_micros }
   }
 
   // The inverter can't switch fast enough to give so little, so the burst is cut short.
   uncut = Burst { hertz: max_hertz, micros: max_burst_micros }
   uncut_milliwatts = @milliwatts(pot, uncut)
+  proof whole_burst_is_near(self, pot, watts, max_hertz)
+  proof cut_burst_is_near(self, pot, max_hertz, max_burst_micros)
   if uncut_milliwatts <= watts * 1_000 { return uncut }
+
+  spec share = watts * 1_000 * max_burst_micros / uncut_milliwatts
+  proof cut_burst_is_near(self, pot, max_hertz, share)
+  proof cut_burst_is_near(self, pot, max_hertz, share + 1)
   micros = try BurstMicros.of(watts * 1_000 * max_burst_micros / uncut_milliwatts)
   Burst { ..uncut, micros }
 }

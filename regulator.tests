@@ -1,3 +1,4 @@
+import math { tau }
 import random
 
 import ./kitchen { Board, Cookware, iron_griddle, iron_pot, steel_pot }
@@ -36,6 +37,31 @@ test "a household inverter is regulated too" {
   var regulator = Regulator.new(Rating { bus_volts: 325, nanofarads: 330 })
   board = Board { bus_volts: 325.0, nanofarads: 330.0 }
   expect 1_990.0 < regulator.run(board, steel_pot, 2_000, 100) < 2_010.0
+}
+
+// The claims rest on the circuit's equation, so this holds them against the simulation. Its square
+// wave has harmonics too, which add up to 6% in the most damped of pots.
+test "the first burst gives about 80% of its watts, for any pot and any inverter" (
+  pot: Pot,
+  rating: Rating,
+  watts: u16,
+) {
+  board = Board { bus_volts: F64(rating.bus_volts), nanofarads: F64(rating.nanofarads) }
+  omega = tau * F64(pot.resonance)
+  reactance = 1.0 / (omega * board.nanofarads * 1e-9)
+  ohms = reactance * F64(pot.damping) / F64(one)
+  cookware = Cookware { microhenries: reactance / omega * 1e6, ohms, is_suitable: true }
+
+  var regulator = Regulator.new(rating)
+  burst = regulator.plan(pot, watts) else {
+    expect board.watts(cookware, Burst { hertz: 100_000, micros: 1 }) > 0.79 * F64(watts)
+    return
+  }
+
+  drawn = board.watts(cookware, burst)
+  most = board.watts(cookware, Burst { hertz: (pot.resonance * 11).ceil_div(10), micros: 1_800 })
+  expect drawn < 0.86 * F64(watts)
+  expect drawn == most or drawn + drawn / F64(burst.micros) > 0.79 * F64(watts)
 }
 
 test "once it has learned, the first burst at a new power is right" {
