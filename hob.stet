@@ -125,6 +125,24 @@ pub fn Hob.step(edit self) uses Coils {
   // Taking turns never plans more for one slice than the supply can give.
   claim @slice.sum() <= @limit()
 
+  // Each step deals the next slice, which gives no burner more than it asked for.
+  claim @slice_number == old @slice_number +% 1
+  claim @is_slice_dealt(old @slice_number)
+  claim every number, burner in @burners { @slice[number] <= burner.ask() }
+
+  // Each pot gets one burst of the watts that it was dealt, unless no burst is that small.
+  claim before Coils.drive(burner, _) { not Coils.drive(burner) called }
+  claim every number, burner in @burners { burner.is_driven_at(number, @slice[number]) }
+
+  // A pot with a grant of `sure_watts` isn't left cold. It's driven in every step if it has all
+  // that it asked for, and otherwise whenever it heads the queue, as it does once in each round.
+  claim every number, burner in @burners {
+    report = @report(number)
+    has_turn =
+      report.granted == report.requested or slices.place_of(@supply, old @slice_number, number) == 0
+    if has_turn and report.granted >= burner.regulator.sure_watts() { Coils.drive(number) called }
+  }
+
   // Every coil is pinged, and the settings are left alone.
   claim @size() == (old self).size() and @limit() == (old self).limit()
   claim every burner in 0..@size() {
@@ -145,6 +163,25 @@ pub fn Hob.step(edit self) uses Coils {
   slices.deal(@supply, @peak_watts(), @slice_number, edit @slice)
   @slice_number +%= 1
   @drive()
+}
+
+// The latest slice is the one with this number, for some peak that lets a round give every grant.
+spec fn Hob.is_slice_dealt(self, number: u64) -> Bool {
+  any peak: Watts {
+    peak >= @supply.level
+      and every burner, watts in @slice { watts == slices.dealt(@supply, peak, number, burner) }
+  }
+}
+
+// If this burner has a pot, its coil was given a burst of these watts, unless none is that small.
+spec fn Burner.is_driven_at(self, number: Size, watts: Watts) -> Bool {
+  if @load is :pot(pot) {
+    may_rest = @regulator.is_too_little(pot, watts) and watts < @regulator.sure_watts()
+    (last Coils.drive(number, burst) returned _ and @regulator.gives(pot, burst, watts))
+      or (may_rest and not Coils.drive(number) called)
+  } else {
+    true
+  }
 }
 
 fn Hob.sense(edit self) {
@@ -169,6 +206,11 @@ fn Hob.sense(edit self) {
 // part of its grant.
 fn Hob.peak_watts(self) -> Watts {
   claim result >= @supply.level
+  claim every burner in @burners {
+    if burner.load is :pot(pot) and burner.request > @supply.level {
+      result <= burner.request and result <= max(burner.regulator.max_watts(pot), @supply.level)
+    }
+  }
 
   var peak = @limit()
   for burner in @burners {
@@ -181,7 +223,12 @@ fn Hob.peak_watts(self) -> Watts {
 }
 
 fn Hob.drive(edit self) {
+  claim every number, burner in @burners { burner.is_driven_at(number, @slice[number]) }
+
   for number, edit burner in @burners {
+    invariant every done in 0..number { @burners[done].is_driven_at(done, @slice[done]) }
+    invariant every later in number..@size() { not Coils.drive(later) called }
+
     // The mains may be different by the time that this burner is next used.
     if @supply.granted(number) == 0 { burner.regulator.reset() }
 

@@ -138,6 +138,24 @@ test "any pots are within 1% and 0.2 W of their grants after 100 rounds" (
   }
 }
 
+test "on a supply that's only a little short, pots alternate without switching off" {
+  var rig = Rig.new(9_000, [(iron_pot, 5_000), (steel_pot, 8_000)])
+  expect rig.settles_at([4_500, 4_500])
+  first = rig.run(1)
+  second = rig.run(1)
+
+  // A turn is as hot as the smaller request, and no hotter.
+  for burner in 0..2 {
+    expect 4_900.0 < max(first[burner], second[burner]) < 5_100.0
+    expect 3_920.0 < min(first[burner], second[burner]) < 4_080.0
+  }
+}
+
+test "a pot that can't take its grant gets what it can, and the rest isn't passed on" {
+  var rig = Rig.new(18_000, [(iron_griddle, 12_000), (steel_pot, 12_000)])
+  expect rig.settles_at([6_960, 9_000])
+}
+
 test "a griddle that can't take a full turn still gets its grant" {
   var rig = Rig.new(10_000, [(iron_griddle, 10_000), (iron_pot, 10_000)])
   expect rig.settles_at([5_000, 5_000])

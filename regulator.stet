@@ -74,11 +74,20 @@ pub spec fn Regulator.is_too_little(self, pot: Pot, watts: Int) -> Bool {
   watts == 0 or @ideal_milliwatts(pot, max_hertz, 1) >= 990 * watts
 }
 
+// No pot finds this much too little, whatever was learned. It's 120 W for the default rating.
+pub spec fn Regulator.sure_watts(self) -> Int {
+  claim if @is_rated_for(Rating {}) { result == 120 }
+
+  @rated_strength / 1_800_000 + 1
+}
+
 // The burst that comes nearest to these watts. It's none if even the shortest would be too much.
 pub fn Regulator.plan(edit self, pot: Pot, watts: Watts) -> Burst? {
   claim if result is some(burst) { watts > 0 and burst.hertz * 10 >= pot.resonance * 11 }
   claim if result is some(burst) { @gives(pot, burst, watts) } else { @is_too_little(pot, watts) }
+  claim if watts >= @sure_watts() { result is not none }
 
+  proof sure_watts_are_enough(self, pot, watts)
   if watts == 0 { return none }
   burst = try @burst_for(pot, watts)
   @unmetered = Forecast { pot, milliwatts: @milliwatts(pot, burst) }

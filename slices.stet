@@ -90,14 +90,14 @@ pub proof fn a_round_gives_the_grant(supply: Supply, peak: Watts, start: u64, bu
   }
 }
 
-// In any round, each burner has a slice of at least its grant, even if the peak keeps changing.
+// In any round, each burner heads the queue, and then has at least its grant, whatever the peak is.
 pub proof fn every_round_has_a_turn(supply: Supply, start: u64, burner: Size) {
   require burner < supply.asks.size
 
   spec places = round_size(supply)
   spec wait = (places - place_of(supply, start, burner)) % places
 
-  claim 0 <= wait < places
+  claim 0 <= wait < places and place_of(supply, start + wait, burner) == 0
   claim every peak: Watts {
     if peak >= supply.level {
       dealt(supply, peak, start + wait, burner) >= supply.granted(burner)

@@ -69,7 +69,7 @@ proof fn ideal_is_near(regulator: Regulator, pot: Pot, hertz: Hertz, micros: Int
   spec impedance = impedance_squared(pot, hertz)
   spec top = regulator.numerator(pot) * one
 
-  claim ideal >= 0 and impedance >= 3_000 * one
+  claim ideal >= 0 and impedance >= 3_000 * one and pot.damping * one <= 3 * impedance
   claim 1_998 * ideal * impedance <= (top + 3 * impedance) * micros
   claim top * micros <= 2_002 * (ideal + 1) * impedance
 
@@ -85,7 +85,6 @@ proof fn ideal_is_near(regulator: Regulator, pot: Pot, hertz: Hertz, micros: Int
     2_000_000_000 * impedance,
   )
   prove (6 * pot.damping - one) * (6 * pot.damping - one) >= 0
-  prove pot.damping * one <= 3 * impedance
   spec whole = regulator.strength * pot.resonance / 1_000_000
   mul_monotonic(1_000_000 * whole, regulator.strength * pot.resonance, pot.damping)
   mul_monotonic(regulator.strength * pot.resonance, 1_000_000 * (whole + 1), pot.damping)
@@ -207,4 +206,17 @@ proof fn uncut_is_near(numerator: Int, impedance: Int) {
   mul_monotonic(10 * uncut, 9 * (numerator / denominator), denominator)
   mul_monotonic(denominator * one, impedance, uncut + 2)
   mul_monotonic(9_996 * impedance, 10_000 * denominator * one, uncut)
+}
+
+// The margin above resonance limits what a microsecond can give.
+proof fn sure_watts_are_enough(regulator: Regulator, pot: Pot, watts: Watts) {
+  claim if regulator.is_too_little(pot, watts) { watts < regulator.sure_watts() }
+
+  spec impedance = impedance_squared(pot, max_hertz)
+  spec whole = regulator.strength * pot.resonance / 1_000_000
+  spec ideal = regulator.ideal_milliwatts(pot, max_hertz, 1)
+  ideal_is_near(regulator, pot, max_hertz, 1)
+  mul_monotonic(pot.damping * one, 3 * impedance, whole)
+  scaling_keeps_order(1_998 * ideal, 3 * whole + 3, impedance)
+  product_grows(regulator.strength, 11 * pot.resonance, 4 * regulator.rated_strength, 1_000_000)
 }
