@@ -143,6 +143,18 @@ pub fn Hob.step(edit self) uses Coils {
     if has_turn and report.granted >= burner.regulator.sure_watts() { Coils.drive(number) called }
   }
 
+  // Each burner shows its own meter, which is read before the ping clears it.
+  claim before Coils.read_milliwatts(burner) { not Coils.ping(burner) called }
+  claim every number, burner in @burners {
+    last Coils.read_milliwatts(number) returned reading
+      and burner.meter.follows(
+        (old @burners)[number].meter,
+        reading,
+        slices.round_size(old @supply),
+      )
+      and @report(number).actual == burner.meter.watts
+  }
+
   // Every coil is pinged, and the settings are left alone.
   claim @size() == (old self).size() and @limit() == (old self).limit()
   claim every burner in 0..@size() {
@@ -191,6 +203,15 @@ fn Hob.sense(edit self) {
     invariant every at, burner in @burners { burner.request == (old @burners)[at].request }
     invariant every done in 0..number {
       last Coils.ping(done) returned heard and ring.recognize(heard) == @burners[done].load
+    }
+
+    invariant every done in 0..number {
+      last Coils.read_milliwatts(done) returned reading
+        and @burners[done].meter.follows((old @burners)[done].meter, reading, round_size)
+    }
+
+    invariant every later in number..@size() {
+      not Coils.ping(later) called and identical(@burners[later], (old @burners)[later])
     }
 
     edit burner = @burners[number]

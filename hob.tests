@@ -215,6 +215,22 @@ test "a burner that's taking turns reports a steady power" {
   }
 }
 
+test "each report is the mean of what its own coil drew in the last round" {
+  var rig =
+    Rig.new(7_000, [(iron_pot, 6_000), (steel_pot, 400), (iron_griddle, 5_000), (iron_pot, 9_000)])
+
+  // A reading comes a step after its burst. The power is still rising, so each round differs.
+  var first = rig.run(1)
+  for _ in 0..20 {
+    rest = rig.run(2)
+    means = List.filled_by(4, burner => (first[burner] + 2.0 * rest[burner]) / 3.0)
+    first = rig.run(1)
+    for burner, mean in means {
+      expect (F64(rig.hob.report(burner).actual) - mean).abs() < 0.501
+    }
+  }
+}
+
 test "the report shows what was metered, even if that's less than the grant" {
   var rig = Rig.new(12_000, [(iron_griddle, 12_000)])
   _ = rig.run(100)
