@@ -192,6 +192,19 @@ test "what was learned in a brownout doesn't overdraw the supply after a power c
   expect rig.settles_at([5_000])
 }
 
+test "a burner that was off, or had no pot, forgets the brownout too" {
+  var rig = Rig.new(5_000, [(iron_pot, 5_000)])
+  rig.kitchen.board.bus_volts = 450.0
+  expect rig.settles_at([5_000])
+  if each(true, false) { rig.hob.request(0, 0) } else { rig.kitchen.place(0, bare_coil) }
+  expect rig.run(1) == [0.0]
+
+  rig.kitchen.board.bus_volts = 560.0
+  rig.hob.request(0, 5_000)
+  rig.kitchen.place(0, iron_pot)
+  expect 3_900.0 < rig.run(1)[0] < 4_100.0
+}
+
 test "swapping pots in the middle of a burst doesn't overdraw the supply" {
   var rig = Rig.new(6_000, [(steel_pot, 6_000)])
   expect rig.settles_at([6_000])
@@ -252,6 +265,12 @@ test "a lifted pot reports its last half burst, and then nothing" {
   expect 1_980 <= rig.hob.report(0).actual <= 2_040
   _ = rig.run(1)
   expect rig.hob.report(0).actual == 0
+}
+
+test "each of a hundred burners gets its own request" {
+  requests = List.filled_by(100, burner => 500 + 50 * burner)
+  var rig = Rig.new(300_000, requests.map(watts => (shelf[watts % 3], Watts(watts))))
+  expect rig.settles_at(requests)
 }
 
 test "a hob may have no burners" {

@@ -84,6 +84,41 @@ test "a surge is corrected after one burst" {
   expect 2_970.0 < regulator.run(Board { bus_volts: 615.0 }, iron_pot, 3_000, 2) < 3_030.0
 }
 
+test "a surge of 15%, or of twice the power, is corrected after one burst too" {
+  var regulator = Regulator.new(Rating {})
+  _ = regulator.run(Board {}, iron_pot, 3_000, 100)
+  surging = Board { bus_volts: each(600.0, 800.0) }
+  expect 2_970.0 < regulator.run(surging, iron_pot, 3_000, 2) < 3_030.0
+}
+
+test "one reading that's 40% low or 10% high moves the power by under 3%" {
+  var regulator = Regulator.new(Rating {})
+  _ = regulator.run(Board {}, iron_pot, 3_000, 100)
+  pot = measure(Board {}, iron_pot)
+  _ = regulator.plan(pot, 3_000)
+  regulator.learn(pot, each(1_800_000, 3_300_000))
+  expect 2_910.0 < regulator.run(Board {}, iron_pot, 3_000, 1) < 3_090.0
+}
+
+test "nothing is learned from a burst in which the resonance or the damping changed" {
+  var regulator = Regulator.new(Rating {})
+  strength = regulator.strength
+  _ = regulator.plan(Pot { resonance: 25_000, damping: 20_000 }, 3_000)
+
+  (resonance, damping) =
+    each((24_000, 20_000), (26_000, 20_000), (25_000, 18_500), (25_000, 21_500))
+  regulator.learn(Pot { resonance, damping }, 2_400_000)
+  expect regulator.strength == strength
+}
+
+test "a burst is learned from only once" {
+  var regulator = Regulator.new(Rating {})
+  _ = regulator.run(Board {}, iron_pot, 3_000, 1)
+  strength = regulator.strength
+  regulator.learn(measure(Board {}, iron_pot), 2_400_000)
+  expect regulator.strength == strength
+}
+
 test "a dead meter doesn't run the power up" {
   var regulator = Regulator.new(Rating {})
   expect 2_300.0 < regulator.run(Board { is_meter_working: false }, iron_pot, 3_000, 500) < 2_500.0
