@@ -86,6 +86,10 @@ test "a pot is measured within 2% at any resonance and any Q" {
   }
 }
 
+test "a ring that only just lasts for three half cycles is a pot" {
+  expect recognize(ring_of(cookware_with(30_000, 1.2))) is :pot(_)
+}
+
 test "a ring that's too slow or too fast, or dies at once, is unreadable" {
   (hertz, q) = each((11_500, 4.0), (92_000, 4.0), (200_000, 4.0), (30_000, 1.1))
   expect recognize(ring_of(cookware_with(hertz, q))) == :unreadable
@@ -109,6 +113,16 @@ test "a ring with a spike in it is unreadable" {
   var ring = ring_of(iron_pot)
   ring[each(0..ring_size)] += 500
   expect recognize(ring) == :unreadable
+}
+
+test "the worst noise of 16 counts is read, and that of 20 counts is unreadable" {
+  counts = each(16, 20)
+  var ring = ring_of(iron_pot, 0, 0)
+  for at, edit sample in ring {
+    sample += i16(if at % 2 == 0 { counts } else { -counts })
+  }
+
+  expect if counts == 16 { recognize(ring) is :pot(_) } else { recognize(ring) == :unreadable }
 }
 
 test "a spoon's ring that's cut short isn't taken for a fading one" {
