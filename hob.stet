@@ -233,6 +233,13 @@ fn Hob.peak_watts(self) -> Watts {
     }
   }
 
+  // It's no cooler than it has to be, or the pots wouldn't take turns at all.
+  claim result >= @limit() or any burner in @burners {
+    burner.load is :pot(pot)
+      and burner.request > @supply.level
+      and result >= min(burner.request, burner.regulator.max_watts(pot))
+  }
+
   var peak = @limit()
   for burner in @burners {
     if burner.load is :pot(pot) and burner.request > @supply.level {
