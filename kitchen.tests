@@ -1,3 +1,6 @@
+import sim
+import tasks
+
 const full_burst = Burst { hertz: 32_000, micros: 1_800 }
 
 // Follows the circuit's current through a square wave, in steps of 10 ns, and returns the mean
@@ -59,4 +62,12 @@ test "a second burst after one ping is caught" with Coils = Kitchen.new(1) {
   Coils.place(0, iron_pot)
   Coils.drive(0, full_burst)
   expect Coils.harm(0, full_burst) == :driven_twice
+}
+
+// The tests of the hob rely on this to notice any harm.
+test "a harmful burst panics" {
+  sim.allow_panics(1)
+  expect tasks.isolated(() => {
+    with Coils = Kitchen.new(1) { Coils.drive(0, full_burst) }
+  }) fails tasks.StopReport { reason: :panic, .. }
 }
