@@ -1,5 +1,7 @@
 // Fixed-point arithmetic, so that the control step needs no floating-point unit.
 
+must not panic
+
 // A ratio is kept as a count of 65,536ths.
 pub const one = 1 << 16
 

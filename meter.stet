@@ -1,6 +1,8 @@
 // Averages a burner's meter over a whole round of slices, so that one that's taking turns shows a
 // steady figure.
 
+must not panic
+
 import ./supply { Watts }
 
 pub type Meter {

@@ -8,6 +8,8 @@
 
 part proofs/regulator
 
+must not panic
+
 import ./coils { Burst, BurstMicros, Hertz, Rating, max_burst_micros, max_hertz, step_micros }
 import ./fixed { one }
 import ./ring { Pot }

@@ -1,6 +1,8 @@
 // Tells what's on a coil from how it rings. A ring is a sine wave that fades, and each half cycle
 // of it is a lobe. The lobes' lengths give its frequency, and their areas give how fast it fades.
 
+must not panic
+
 import ./coils { Ring, ring_size }
 import ./fixed { one }
 

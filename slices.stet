@@ -2,6 +2,8 @@
 // rest are rationed: they pool their grants and take turns with the pool, running hotter and then
 // resting. That keeps each coil nearer to resonance, where its inverter wastes the least.
 
+must not panic
+
 import ./supply { Supply, Watts, count_above, total_up_to }
 
 // The number of slices in which every rationed burner has had each place in the queue once.

@@ -1,6 +1,8 @@
 // Shares one supply fairly. Each burner is granted what it asks for, up to a common level, and the
 // level is as high as the limit allows.
 
+must not panic
+
 pub type Watts = Int where 0 <= it < 1 << 32
 
 pub type Supply {
