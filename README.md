@@ -44,21 +44,50 @@ demo/ follows a morning in the kitchen, and prints [this](demo/output.txt):
 bench/ is built the same way. On an x86-64 server, a step for four burners takes about 1.2 µs.
 
 ## What's proved
-For any number of burners, and whatever the coils answer (hob.stet and laws.stet):
-- Every step pings every coil. A coil is only driven if its burner is on and that ping was recognized as a pot, and then at least 10% above the resonance that it measured.
+These hold for any number of burners, and whatever the coils answer. A *round* has one step for each pot that's taking turns, or just one if none is.
+
+**Safety** (hob.stet and ring.stet)
+- Every step pings every coil. A coil is only driven if its burner is on and that ping was recognized as a pot, and then just once, at least 10% above the resonance that it measured.
+- Nothing is recognized as a pot unless its measured Q is 10 or less.
+- A step ends, as long as the coils' operations do, and none of its indexes or arithmetic can panic.
+
+These proofs stop at the measurement. That it matches what's on the coil is only tested.
+
+**Sharing** (laws.stet, hob.stet and slices.stet)
 - Granted watts never total more than the limit, and nor do the watts that are dealt out for any one slice.
 - A burner with a pot that asks for no more than an equal share is granted it in full.
-- No burner is granted more than it asked for, or anything without a pot.
+- No burner is granted or dealt more than it asked for, or anything without a pot.
 - If a pot is granted less than it asked for, no other is granted more, and less than a watt for each burner is left over.
-- A step ends and doesn't panic, as long as the coils' operations do the same.
+- Each step deals the next slice. While the grants and the requests stay the same, every burner has a turn of at least its grant in each round. That leaves out the round in which the count of slices wraps, after a billion years.
+- If the watts of a full turn stay the same too, a round deals each burner exactly its grant, on average. Where the weakest pot sets those watts, noise moves them a little, and the average is only tested.
+
+**Heating** (hob.stet and regulator.stet)
+- A pot's burst gives at most 1% more than it was dealt. It gives at most 1% and a microsecond's worth less, unless it's already the hottest that keeps 10% above resonance.
+- A pot that's dealt any watts gets a burst, unless even a microsecond at 100 kHz would give 99% of them or more. On the default rating, one that's granted 120 W or more is always driven in its turn.
+- The inverter's strength is learned from the meter, and stays between half and four times what the `Rating` that you gave implies.
+
+These watts are by the circuit's equation, for the pot that was measured and the strength that was learned. That they match the true power is only tested.
+
+**Settings and reports** (hob.stet and meter.stet)
+- A new hob has every burner off. A request leaves the limit and the other requests alone, a new limit leaves the requests alone, and a step changes neither.
+- The power that's reported is the mean of that burner's own meter readings over the last round that ended, to the nearest watt.
 
 ## What's only tested
 These are tested against the simulation, and never on real hardware:
 - **Telling a pot from a spoon,** an aluminum pot or a bare coil, even with noise, an offset or the wrong gain in the converter. Catching a lifted pot in the next step rests on this.
-- **The measurement.** For the three simulated pots it's within 1% of the true resonance, and for generated cookware it's within the 10% margin.
-- **Turning grants into heat.** A round of slices gives each burner exactly its grant. After 100 rounds, true power averages within 1% of that, give or take 0.2 W, if the pot can take it. A round has one step for each pot that's taking turns, so that's a fifth of a second if none is, 0.8 s for four and 2.4 s for twelve.
-- **The power that's reported** is what was metered.
+- **Where the line falls.** With the usual noise, a true Q of 10.2 is no pot. A Q of 9.7 is a pot from 12 to 40 kHz, and a Q of 9 is up to 90 kHz. The lines that make a ring `unreadable` are tested on each side too.
+- **The measurement.** For the three simulated pots it's within 1% of the true resonance, and for a Q of 1.5 to 9 at 13 to 88 kHz it's within 2%. For generated cookware and a flawed converter, it's never low enough to use up the 10% margin.
+- **True power.** The three simulated pots start at about 80% of their grants, and reach 97% in 50 rounds. After 100 rounds they average within 1% and 0.2 W of their grants, if they can take them, even on a bus of 480 to 615 V. So pots that take turns rise more slowly:
 
-The limit is on granted watts, so leave some room below the breaker's rating. With the simulation's usual noise, one slice's true draw can be up to 3% over, and noisier coils, a surge or a wrong meter add to that.
+  | Pots taking turns | At 97% | Within 1% |
+  |-|-|-|
+  | none | 0.1 s | 0.2 s |
+  | 4 | 0.4 s | 0.8 s |
+  | 12 | 1.2 s | 2.4 s |
 
-The demo's build checks that a step doesn't allocate. A burner's number is checked at run time.
+  A pot that resonates much higher has coarser steps at low power, and may settle further under its grant.
+- **Learning.** A surge of 15% or more is corrected after one burst. A dead meter or a pot that's moved teaches nothing, and a burner forgets what it learned when it's granted nothing.
+
+The limit is on granted watts, so leave some room below the breaker's rating. With the three simulated pots and the usual noise, one slice's true draw can be up to 3% over, and noisier coils, a surge or a wrong meter add to that.
+
+The demo's build checks that a step doesn't allocate. A burner's number, and the range of any watts or rating that you pass, are checked at run time.

@@ -29,7 +29,8 @@ fn Rig.run(edit self, steps: Int) -> List<F64> {
   means
 }
 
-// Whether the coils draw these watts, to within 1%, after a fifth of a second.
+// Whether the coils draw these watts, to within 1%, after a fifth of a second. That's only long
+// enough if no more than two pots are taking turns.
 fn Rig.settles_at(edit self, expected: [Int]) -> Bool {
   _ = @run(100)
   means = @run(60)
