@@ -199,7 +199,6 @@ spec fn Burner.is_driven_at(self, number: Size, watts: Watts) -> Bool {
 fn Hob.sense(edit self) {
   round_size = slices.round_size(@supply)
   for number in 0..@size() {
-    invariant every at, burner in @burners { @supply.asks[at] == burner.ask() }
     invariant every at, burner in @burners { burner.request == (old @burners)[at].request }
     invariant every done in 0..number {
       last Coils.ping(done) returned heard and ring.recognize(heard) == @burners[done].load
@@ -208,10 +207,6 @@ fn Hob.sense(edit self) {
     invariant every done in 0..number {
       last Coils.read_milliwatts(done) returned reading
         and @burners[done].meter.follows((old @burners)[done].meter, reading, round_size)
-    }
-
-    invariant every later in number..@size() {
-      not Coils.ping(later) called and identical(@burners[later], (old @burners)[later])
     }
 
     edit burner = @burners[number]

@@ -128,6 +128,8 @@ fn Regulator.burst_for(self, pot: Pot, watts: Watts) -> Burst? {
   max_detuning = detuning(pot, max_hertz)
   if squared < max_detuning * max_detuning {
     hertz = hertz_for(pot, max(squared, 0)).clamp(min_hertz(pot), max_hertz)
+
+    // Unless it was clamped, this frequency has nearly the detuning that was solved for.
     proof detuning_is_near(pot, hertz)
     proof hertz_for_is_near(pot, max(squared, 0), hertz)
     proof whole_burst_is_near(self, pot, watts, hertz)
@@ -141,6 +143,7 @@ fn Regulator.burst_for(self, pot: Pot, watts: Watts) -> Burst? {
   proof cut_burst_is_near(self, pot, max_hertz, max_burst_micros)
   if uncut_milliwatts <= watts * 1_000 { return uncut }
 
+  // Its length is rounded down, so the watts lie between it and one that's a microsecond longer.
   spec share = watts * 1_000 * max_burst_micros / uncut_milliwatts
   proof cut_burst_is_near(self, pot, max_hertz, share)
   proof cut_burst_is_near(self, pot, max_hertz, share + 1)

@@ -41,7 +41,6 @@ pub fn deal(supply: Supply, peak: Watts, number: u64, edit slice: [Watts]) {
   claim every burner, watts in slice { watts == dealt(supply, peak, number, burner) }
 
   places = round_size(supply)
-  proof pool_is_granted(supply.level, supply.asks)
   pool = places * supply.level
   first = Int(number % u64(places))
 
@@ -60,14 +59,8 @@ pub fn deal(supply: Supply, peak: Watts, number: u64, edit slice: [Watts]) {
         + min(place * peak, pool)
         - min(first * peak, pool)
         + if has_wrapped { pool } else { 0 }
-    invariant every done in 0..burner {
-      if supply.asks[done] <= supply.level {
-        slice[done] == supply.asks[done]
-      } else {
-        slice[done] <= peak
-      }
-    }
 
+    // Counting places around the circle gives the remainder that `place_of` takes.
     invariant every done in 0..burner { slice[done] == dealt(supply, peak, number, done) }
 
     proof wraps_once(number, queued, places)
@@ -105,8 +98,6 @@ pub proof fn every_round_has_a_turn(supply: Supply, start: u64, burner: Size) {
       dealt(supply, peak, start + wait, burner) >= supply.granted(burner)
     }
   }
-
-  wraps_once(start + count_above(supply.level, supply.asks[..burner]), wait, places)
 }
 
 // The places before p take min(p * peak, pool) between them, so a run of places takes a difference.
@@ -136,16 +127,4 @@ proof fn wraps_once(number: Int, more: Int, places: Int) {
 
   spec moved = number % places + more
   claim (number + more) % places == if moved < places { moved } else { moved - places }
-
-  if moved < places {
-    division_is_unique(number + more, places, number / places, moved)
-  } else {
-    division_is_unique(number + more, places, number / places + 1, moved - places)
-  }
-}
-
-proof fn pool_is_granted(level: Watts, asks: [Watts]) {
-  claim count_above(level, asks) * level <= total_up_to(level, asks)
-
-  if asks.size > 0 { pool_is_granted(level, asks[..asks.size - 1]) }
 }

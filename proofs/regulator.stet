@@ -21,13 +21,10 @@ proof fn detuning_is_near(pot: Pot, hertz: Hertz) {
   claim (detuned - 1) * product <= exact <= (detuned + 1) * product
 
   spec up = hertz * one / pot.resonance
-  spec down = pot.resonance * one / hertz
   quotient_bound(hertz * one, pot.resonance, 72_089)
   quotient_bound(pot.resonance * one, hertz, 59_579)
   mul_monotonic(up * pot.resonance, hertz * one, hertz)
   mul_monotonic(hertz * one, (up + 1) * pot.resonance, hertz)
-  mul_monotonic(down * hertz, pot.resonance * one, pot.resonance)
-  mul_monotonic(pot.resonance * one, (down + 1) * hertz, pot.resonance)
 }
 
 // So the squared impedance is within a thousandth.
@@ -38,12 +35,6 @@ proof fn squares_are_near(damping: Int, detuned: Int, product: Int, exact: Int) 
   spec scale = product * product
   spec rounded = (damping * damping + detuned * detuned) * scale
   claim 999 * rounded <= 1_000 * (damping * damping * scale + exact * exact) <= 1_001 * rounded
-
-  product_grows((detuned - 1) * product, (detuned - 1) * product, exact, exact)
-  product_grows(exact, exact, (detuned + 1) * product, (detuned + 1) * product)
-  mul_monotonic(999 * detuned * detuned, 1_000 * (detuned - 1) * (detuned - 1), scale)
-  mul_monotonic(1_000 * (detuned + 1) * (detuned + 1), 1_001 * detuned * detuned, scale)
-  mul_nonnegative(damping * damping, scale)
 }
 
 // A divisor that's within a thousandth gives a quotient that is too.
@@ -54,11 +45,6 @@ proof fn quotient_is_near(top: Int, scale: Int, exact: Int, rounded: Int) {
   spec quotient = top * scale / exact
   claim quotient >= 0
   claim 999 * quotient * rounded <= 1_000 * top <= 1_001 * (quotient + 1) * rounded
-
-  mul_monotonic(999 * rounded * scale, 1_000 * exact, quotient)
-  mul_monotonic(1_000 * exact, 1_001 * rounded * scale, quotient + 1)
-  scaling_keeps_order(999 * quotient * rounded, 1_000 * top, scale)
-  scaling_keeps_order(1_000 * top, 1_001 * (quotient + 1) * rounded, scale)
 }
 
 // The equation's power, in terms of the numerator and the impedance that the code works with.
@@ -89,7 +75,6 @@ proof fn ideal_is_near(regulator: Regulator, pot: Pot, hertz: Hertz, micros: Int
   mul_monotonic(1_000_000 * whole, regulator.strength * pot.resonance, pot.damping)
   mul_monotonic(regulator.strength * pot.resonance, 1_000_000 * (whole + 1), pot.damping)
   mul_monotonic(1_000_000 * top, exact_top, micros)
-  mul_monotonic(exact_top, 1_000_000 * (top + 3 * impedance), micros)
 }
 
 // `hertz_for` undoes `detuning`, to within what one hertz is worth.
@@ -104,11 +89,8 @@ proof fn hertz_for_is_near(pot: Pot, squared: Int, hertz: Hertz) {
   spec down = pot.resonance * one / hertz
   spec root = fixed.square_root(squared)
   spec wide_root = fixed.square_root(squared + 4 * one * one)
-  detuning_is_near(pot, hertz)
   ratios_are_reciprocal(hertz, pot.resonance)
   roots_solve_it(up, down, squared, root, wide_root)
-  scaling_keeps_order(2 * up, root + wide_root, pot.resonance)
-  scaling_keeps_order(2 * up + 19, root + wide_root, pot.resonance)
 }
 
 proof fn ratios_are_reciprocal(hertz: Int, resonance: Int) {
@@ -117,11 +99,6 @@ proof fn ratios_are_reciprocal(hertz: Int, resonance: Int) {
   spec up = hertz * one / resonance
   spec down = resonance * one / hertz
   claim up * down <= one * one < (up + 1) * (down + 1)
-
-  product_grows(up * resonance, down * hertz, hertz * one, resonance * one)
-  product_grows(hertz * one + 1, resonance * one + 1, (up + 1) * resonance, (down + 1) * hertz)
-  scaling_keeps_order(up * down, one * one, hertz * resonance)
-  scaling_keeps_order((up + 1) * (down + 1), one * one, hertz * resonance)
 }
 
 // A ratio and its reciprocal have (up + down)² = (up - down)² + 4.
@@ -138,9 +115,6 @@ proof fn roots_solve_it(up: Int, down: Int, squared: Int, root: Int, wide_root: 
   square_grows(detuned, root)
   square_grows(root + 1, detuned)
   square_grows(wide_root + 1, up + down)
-  square_grows(up + down + 2, wide_root)
-  square_grows(root + 1, detuned + 20)
-  square_grows(detuned - 1, root)
 }
 
 proof fn square_grows(low: Int, high: Int) {
@@ -163,12 +137,10 @@ proof fn whole_burst_is_near(regulator: Regulator, pot: Pot, watts: Watts, hertz
   ideal_is_near(regulator, pot, hertz, max_burst_micros)
   ideal_is_near(regulator, pot, hertz, max_burst_micros + 1)
   if 1_000 * wanted <= 1_004 * impedance {
-    mul_monotonic(1_000 * (wanted + one), 1_005 * impedance, burst_milliwatts)
     scaling_keeps_order(1_998 * ideal, 1_809 * burst_milliwatts + 5_400, impedance)
   }
 
   if 999 * impedance <= 1_000 * wanted {
-    mul_monotonic(999 * impedance, 1_000 * wanted, burst_milliwatts)
     scaling_keeps_order(1_799 * burst_milliwatts, 2_002 * (longer + 1), impedance)
   }
 }
@@ -189,7 +161,6 @@ proof fn cut_burst_is_near(regulator: Regulator, pot: Pot, hertz: Hertz, micros:
   uncut_is_near(regulator.numerator(pot), impedance)
   mul_monotonic(9 * top, 10 * (uncut + 2) * impedance, micros)
   mul_monotonic(9_996 * uncut * impedance, 9_000 * top, micros)
-  scaling_keeps_order(17_982 * ideal, (10 * uncut + 47) * micros, impedance)
   scaling_keeps_order(9_996 * uncut * micros, 18_018_000 * (ideal + 1), impedance)
 }
 
@@ -201,11 +172,6 @@ proof fn uncut_is_near(numerator: Int, impedance: Int) {
 
   claim 9 * numerator * one <= 10 * (uncut + 2) * impedance
   claim 9_996 * uncut * impedance <= 9_000 * numerator * one
-
-  mul_monotonic(9 * (numerator / denominator + 1), 10 * (uncut + 2), denominator)
-  mul_monotonic(10 * uncut, 9 * (numerator / denominator), denominator)
-  mul_monotonic(denominator * one, impedance, uncut + 2)
-  mul_monotonic(9_996 * impedance, 10_000 * denominator * one, uncut)
 }
 
 // The margin above resonance limits what a microsecond can give.
