@@ -21,5 +21,5 @@
 - A turn is no hotter than the smallest request among those burners, or than the weakest of their pots can take, but is never cooler than their grant. So on a supply that's only a little short, they alternate between higher and lower power without switching off.
 - A pot that can't take its grant gets the most that it can, and its report shows the difference. The rest isn't passed on to others.
 - Power below what 100 kHz gives, about 150 W, comes from shorter bursts. Their length is rounded down to whole microseconds, so a slice that's too small for one gets no burst.
-- A burner starts at about 80% of its grant, in case the mains is high, and rises to 97% or more in 50 rounds. That's a tenth of a second, times the number of pots that are taking turns, if any are. It starts low again after any step in which it's granted nothing.
+- A burner starts at about 80% of its grant, in case the mains is high. On the rated mains it rises to about 97% or more in 50 rounds of slices. That's a tenth of a second, times the number of pots that are taking turns, if any are. It starts low again after any step in which it's granted nothing.
 - A meter that reads under half of what the inverter's rating predicts is reported, but isn't used to raise the power.

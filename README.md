@@ -48,7 +48,7 @@ These hold for any number of burners, and whatever the coils answer. A *round* h
 
 **Safety** (hob.stet and ring.stet)
 - Every step pings every coil. A coil is only driven if its burner is on and that ping was recognized as a pot, and then just once, at least 10% above the resonance that it measured.
-- Nothing is recognized as a pot unless its measured Q is 10 or less.
+- Nothing is recognized as a pot unless its measured Q is 10 or less, to two decimal places.
 - A step ends, as long as the coils' operations do, and none of its indexes or arithmetic can panic.
 
 These proofs stop at the measurement. That it matches what's on the coil is only tested.
@@ -77,7 +77,7 @@ These are tested against the simulation, and never on real hardware:
 - **Telling a pot from a spoon,** an aluminum pot or a bare coil, even with noise, an offset or the wrong gain in the converter. Catching a lifted pot in the next step rests on this.
 - **Where the line falls.** With the usual noise, a true Q of 10.2 is no pot. A Q of 9.7 is a pot from 12 to 40 kHz, and a Q of 9 is up to 90 kHz. The lines that make a ring `unreadable` are tested on each side too.
 - **The measurement.** For the three simulated pots it's within 1% of the true resonance, and for a Q of 1.5 to 9 at 13 to 88 kHz it's within 2%. For generated cookware and a flawed converter, it's never low enough to use up the 10% margin.
-- **True power.** The three simulated pots start at about 80% of their grants, and reach 97% in 50 rounds. After 100 rounds they average within 1% and 0.2 W of their grants, if they can take them, even on a bus of 480 to 615 V. So pots that take turns rise more slowly:
+- **True power.** On the rated bus, the three simulated pots start at about 80% of their grants, and reach 97% in 50 rounds, if they can take that much. After 100 rounds they average within 1%, even on a bus of 480 to 615 V. A tiny grant may be a further 0.2 W off. A round is longer when pots take turns, so they rise more slowly:
 
   | Pots taking turns | At 97% | Within 1% |
   |-|-|-|
@@ -86,7 +86,7 @@ These are tested against the simulation, and never on real hardware:
   | 12 | 1.2 s | 2.4 s |
 
   A pot that resonates much higher has coarser steps at low power, and may settle further under its grant.
-- **Learning.** A surge of 15% or more is corrected after one burst. A dead meter or a pot that's moved teaches nothing, and a burner forgets what it learned when it's granted nothing.
+- **Learning.** A surge that adds 15% to 100% to the power is corrected after one burst. Nothing is learned from a dead meter, or from a burst in which the pot was swapped, and a burner forgets what it learned when it's granted nothing.
 
 The limit is on granted watts, so leave some room below the breaker's rating. With the three simulated pots and the usual noise, one slice's true draw can be up to 3% over, and noisier coils, a surge or a wrong meter add to that.
 
