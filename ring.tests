@@ -131,6 +131,14 @@ test "a spoon's ring that's cut short isn't taken for a fading one" {
   expect recognize(ring) is not :pot(_)
 }
 
+test "a spoon's faint ring is unreadable if it's cut short too gently to look like a spike" {
+  var rng = random.new(0)
+  var ring = Board { nanofarads: 1_000.0, noise_counts: 0 }.ring(spoon, edit rng)
+  for edit sample in ring { sample = i16(Int(sample) * 47 / 100) }
+  ring[67..].fill(0)
+  expect recognize(ring) == :unreadable
+}
+
 test "no mix of noise, offset and gain makes a spoon a pot, or uses up the margin" {
   cookware = each(spoon, aluminum_pot, bare_coil, iron_pot, steel_pot, iron_griddle)
   for noise in [u8(0), 8, 16, 24, 60] {
