@@ -139,6 +139,20 @@ test "a spoon's faint ring is unreadable if it's cut short too gently to look li
   expect recognize(ring) == :unreadable
 }
 
+test "wherever a ring stops, and however faint it is, it doesn't make a pot of what isn't one" {
+  board = Board { nanofarads: each(330.0, 540.0, 1_500.0) }
+  cookware = each(spoon, aluminum_pot, bare_coil)
+  var rng = random.new(0)
+  for gain in 25..=100 by 3 {
+    var ring = board.ring(cookware, edit rng)
+    for edit sample in ring { sample = i16(Int(sample) * gain / 100) }
+    for at in reverse 0..ring_size {
+      ring[at] = i16(rng.between(-4, 4))
+      expect recognize(ring) is not :pot(_)
+    }
+  }
+}
+
 test "no mix of noise, offset and gain makes a spoon a pot, or uses up the margin" {
   cookware = each(spoon, aluminum_pot, bare_coil, iron_pot, steel_pot, iron_griddle)
   for noise in [u8(0), 8, 16, 24, 60] {
