@@ -60,6 +60,10 @@ pub fn recognize(ring: Ring) -> Load {
   period = second.end_ticks
   if (period - 2 * first.end_ticks).abs() > period / 16 { return :unreadable }
 
+  // A ring that stops early in its third lobe would seem to have faded.
+  third_ticks = third.end_ticks - period
+  if third_ticks < period / 4 { return :unreadable }
+
   // Each sum has a lobe of each sign, so that a small offset cancels, and isn't taken for fading.
   fade = fade_per_radian(first.area + second.area, second.area + third.area)
 
