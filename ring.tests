@@ -181,6 +181,12 @@ test "a faint, noisy ring doesn't make a spoon a pot, or use up the margin" {
   }
 }
 
+test "a ring that dies into noise and an offset doesn't use up the margin" {
+  cookware = cookware_with(60_000, 0.95)
+  flaws = Flaws { noise: 16, offset: 16, gain: none, spike: none }
+  expect is_margin_enough(cookware, flawed_ring(cookware, flaws, 1_411))
+}
+
 test "the margin covers the error for any cookware" (
   microhenries: Microhenries,
   tenths: TenthsOfOhms,
