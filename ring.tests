@@ -187,6 +187,21 @@ test "a ring that dies into noise and an offset doesn't use up the margin" {
   expect is_margin_enough(cookware, flawed_ring(cookware, flaws, 1_411))
 }
 
+// Noise seldom does its worst, so this keeps half of the margin in hand.
+test "no offset, gain or allowed noise makes a heavily damped pot seem 5% lower than it is" {
+  (noise, gain) = each((0, 50), (0, 100), (0, 300), (16, 100), (8, 200))
+  for hertz in 15_000..=90_000 by 15_000 {
+    for hundredths in 80..=200 by 5 {
+      cookware = cookware_with(hertz, F64(hundredths) / 100.0)
+      for offset in -60..=60 by 2 {
+        flaws = Flaws { noise: u8(noise), offset, gain, spike: none }
+        :pot(pot) = recognize(flawed_ring(cookware, flaws, hertz + offset)) else continue
+        expect pot.resonance * 100 > hertz * 95
+      }
+    }
+  }
+}
+
 test "the margin covers the error for any cookware" (
   microhenries: Microhenries,
   tenths: TenthsOfOhms,
