@@ -56,20 +56,25 @@ pub fn recognize(ring: Ring) -> Load {
   second = find_lobe(ring, first.next_sample, -1, min_lobe_counts) else return :unreadable
   third = find_lobe(ring, second.next_sample, 1, min_lobe_counts) else return :unreadable
 
-  // An offset in the converter stretches every other lobe, and could make the resonance seem low.
+  // An offset in the converter stretches every other lobe, and a large one spoils the measurement.
   period = second.end_ticks
   if (period - 2 * first.end_ticks).abs() > period / 16 { return :unreadable }
 
-  // A ring that stops early in its third lobe would seem to have faded.
+  // A third lobe that stops early would pass for fading, and one that's drawn out by noise or an
+  // offset would hide some.
   third_ticks = third.end_ticks - period
-  if third_ticks < period / 4 { return :unreadable }
+  if (third_ticks - period / 2).abs() > period / 4 { return :unreadable }
 
   // Each sum has a lobe of each sign, so that a small offset cancels, and isn't taken for fading.
   fade = fade_per_radian(first.area + second.area, second.area + third.area)
 
+  // A small offset makes one crossing late and the other early. Going by the early one errs toward
+  // a high resonance, which is the safe side.
+  shorter_period = min(period, 2 * first.end_ticks)
+
   // A damped circuit rings more slowly than its resonance, by this factor.
   slowing = fixed.square_root(one * one + fade * fade)
-  hertz = coils.samples_per_second * ticks_per_sample * slowing / (period * one)
+  hertz = coils.samples_per_second * ticks_per_sample * slowing / (shorter_period * one)
 
   damping = Damping.of(2 * fade * one / slowing) else return :no_pot
   resonance = Resonance.of(hertz) else return :unreadable
