@@ -24,6 +24,7 @@ pub data Board {
   nanofarads: F64 = 540.0,
   noise_counts: u8 = 4,  // Each sample of a ring is off by up to this much.
   is_meter_working: Bool = true,
+  meter_offset_watts: F64 = 0.0,  // A working meter reads this much too high.
 }
 
 // The frequency at which the coil's and the capacitor's reactances cancel.
@@ -104,7 +105,8 @@ fn Kitchen.harm(self, burner: Size, burst: Burst) -> Harm? {
 pub Kitchen is Coils {
   fn read_milliwatts(self, burner: Size) -> u32 {
     if not @board.is_meter_working { return 0 }
-    u32((@watts(burner) * 1_000.0).round().to_int_clamped(0, u32.max_value()))
+    watts = @watts(burner) + @board.meter_offset_watts
+    u32((watts * 1_000.0).round().to_int_clamped(0, u32.max_value()))
   }
 
   fn ping(edit self, burner: Size) -> Ring {

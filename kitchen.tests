@@ -41,6 +41,13 @@ test "the meter reads the burst since the last ping" with Coils = Kitchen.new(2)
   expect Coils.read_milliwatts(1) == 0
 }
 
+test "a meter's offset is added, but it never reads below zero" with Coils = Kitchen.new(1) {
+  Coils.board.meter_offset_watts = 5.0
+  expect Coils.read_milliwatts(0) == 5_000
+  Coils.board.meter_offset_watts = -5.0
+  expect Coils.read_milliwatts(0) == 0
+}
+
 test "a pot that's lifted gets half of its last burst" with Coils = Kitchen.new(1) {
   Coils.place(0, iron_pot)
   Coils.drive(0, full_burst)
