@@ -206,6 +206,18 @@ test "a burner that was off, or had no pot, forgets the brownout too" {
   expect 3_900.0 < rig.run(1)[0] < 4_100.0
 }
 
+test "a pot that's put back starts at 80%, whatever the idle coil's meter read" {
+  var rig = Rig.new(5_000, [(iron_pot, 2)])
+  rig.kitchen.board.meter_offset_watts = 5.0
+  _ = rig.run(1)
+  rig.kitchen.place(0, bare_coil)
+  _ = rig.run(100)
+
+  rig.hob.request(0, 5_000)
+  rig.kitchen.place(0, iron_pot)
+  expect 3_900.0 < rig.run(1)[0] < 4_100.0
+}
+
 test "swapping pots in the middle of a burst doesn't overdraw the supply" {
   var rig = Rig.new(6_000, [(steel_pot, 6_000)])
   expect rig.settles_at([6_000])
