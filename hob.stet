@@ -143,6 +143,11 @@ pub fn Hob.step(edit self) uses Coils {
     if has_turn and report.granted >= burner.regulator.sure_watts() { Coils.drive(number) called }
   }
 
+  // A burner that's granted nothing starts again as a new one would.
+  claim every number, burner in @burners {
+    if @report(number).granted == 0 { burner.regulator.is_fresh() }
+  }
+
   // Each burner shows its own meter, which is read before the ping clears it.
   claim before Coils.read_milliwatts(burner) { not Coils.ping(burner) called }
   claim every number, burner in @burners {

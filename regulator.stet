@@ -38,8 +38,13 @@ pub spec fn Regulator.is_rated_for(self, rating: Rating) -> Bool {
   @rated_strength * 314_159 <= scaled < (@rated_strength + 1) * 314_160
 }
 
+// It has learned nothing and awaits no reading, so its next burst is for 80% on the rated mains.
+pub spec fn Regulator.is_fresh(self) -> Bool {
+  @strength == @rated_strength * 100 / 80 and @unmetered is none
+}
+
 pub fn Regulator.new(rating: Rating) -> Regulator {
-  claim result.is_rated_for(rating)
+  claim result.is_rated_for(rating) and result.is_fresh()
 
   rated_strength = 4 * rating.bus_volts * rating.bus_volts * rating.nanofarads * 113 / 355
   var regulator = Regulator { rated_strength, strength: rated_strength }
