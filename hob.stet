@@ -251,11 +251,15 @@ fn Hob.peak_watts(self) -> Watts {
 }
 
 fn Hob.drive(edit self) {
+  proved require every number, watts in @slice { @supply.granted(number) > 0 or watts == 0 }
   claim every number, burner in @burners { burner.is_driven_at(number, @slice[number]) }
 
   for number, edit burner in @burners {
     invariant every done in 0..number { @burners[done].is_driven_at(done, @slice[done]) }
     invariant every later in number..@size() { not Coils.drive(later) called }
+    invariant every done in 0..number {
+      if @supply.granted(done) == 0 { @burners[done].regulator.is_fresh() }
+    }
 
     // The mains may be different by the time that this burner is next used.
     if @supply.granted(number) == 0 { burner.regulator.reset() }

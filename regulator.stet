@@ -53,7 +53,10 @@ pub fn Regulator.new(rating: Rating) -> Regulator {
 }
 
 // Forgets what was learned. It supposes that the mains is high, so that power starts low and rises.
-pub fn Regulator.reset(edit self) { @strength = @rated_strength * 5 / 4 }
+pub fn Regulator.reset(edit self) {
+  @strength = @rated_strength * 5 / 4
+  @unmetered = none
+}
 
 // The equation at the top of this file, as a mean over a step. It's only rounded at the end.
 pub spec fn Regulator.ideal_milliwatts(self, pot: Pot, hertz: Hertz, micros: Int) -> Int {
