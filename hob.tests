@@ -139,6 +139,12 @@ test "any pots are within 1% and 0.2 W of their grants after 100 rounds" (
   }
 }
 
+test "a meter that's a few watts off doesn't upset pots whose turns leave 10 W over" {
+  var rig = Rig.new(6_010, [(iron_pot, 6_000), (steel_pot, 6_000)])
+  rig.kitchen.board.meter_offset_watts = each(5.0, -2.0)
+  expect rig.settles_at([3_005, 3_005])
+}
+
 test "on a supply that's only a little short, pots alternate without switching off" {
   var rig = Rig.new(9_000, [(iron_pot, 5_000), (steel_pot, 8_000)])
   expect rig.settles_at([4_500, 4_500])
