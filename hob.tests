@@ -37,6 +37,18 @@ fn Rig.settles_at(edit self, expected: [Int]) -> Bool {
   every burner, watts in expected { (means[burner] - F64(watts)).abs() <= F64(watts) / 100.0 }
 }
 
+// Whether the coils draw their grants after 100 rounds, to within 1% and these watts.
+fn Rig.settles_at_grants(edit self, tolerance: F64) -> Bool {
+  _ = @run(1)
+  reports = List.filled_by(@hob.size(), burner => @hob.report(burner))
+  round = max(reports.count(report => report.granted < report.requested), 1)
+  _ = @run(100 * round - 1)
+  means = @run(60 * round)
+  every burner, report in reports {
+    (means[burner] - F64(report.granted)).abs() <= F64(report.granted) / 100.0 + tolerance
+  }
+}
+
 test "each pot gets its request when there's enough" {
   var rig =
     Rig.new(12_000, [(iron_pot, 5_000), (steel_pot, 60), (iron_griddle, 3_000), (iron_pot, 0)])
@@ -128,15 +140,22 @@ test "any pots are within 1% and 0.2 W of their grants after 100 rounds" (
 ) {
   var rig = Rig.new(limit, stove.map(((kind, watts)) => (shelf[kind], Watts(watts))))
   rig.kitchen.board.bus_volts = F64(volts)
+  expect rig.settles_at_grants(0.2)
+}
 
-  _ = rig.run(1)
-  reports = List.filled_by(stove.size, burner => rig.hob.report(burner))
-  round = max(reports.count(report => report.granted < report.requested), 1)
-  _ = rig.run(100 * round - 1)
-  for burner, drawn in rig.run(60 * round) {
-    grant = F64(reports[burner].granted)
-    expect (drawn - grant).abs() <= grant / 100.0 + 0.2
-  }
+type MeterError = Int where -10 <= it <= 10
+type TurnWatts = Int where 1_000 <= it <= 5_000
+type Queue = List<PotKind> where 2 <= it.size <= 5
+
+test "a meter's error moves a pot's power by at most twice as much, whatever its turns leave over" (
+  pots: Queue,
+  watts: TurnWatts,
+  left_over: u8,
+  error: MeterError,
+) {
+  var rig = Rig.new(watts + left_over, pots.map(kind => (shelf[kind], Watts(watts))))
+  rig.kitchen.board.meter_offset_watts = F64(error)
+  expect rig.settles_at_grants(2.0 * F64(error.abs()))
 }
 
 test "a meter that's a few watts off doesn't upset pots whose turns leave 10 W over" {
