@@ -262,9 +262,11 @@ fn Hob.drive(edit self) {
     }
 
     // The mains may be different by the time that this burner is next used.
-    if @supply.granted(number) == 0 { burner.regulator.reset() }
+    grant = @supply.granted(number)
+    if grant == 0 { burner.regulator.reset() }
 
     :pot(pot) = burner.load else continue
-    if burner.regulator.plan(pot, @slice[number]) is some(burst) { Coils.drive(number, burst) }
+    burst = burner.regulator.plan(pot, @slice[number], grant) else continue
+    Coils.drive(number, burst)
   }
 }

@@ -16,13 +16,14 @@ fn Rig.new(limit: Watts, burners: [(kitchen.Cookware, Watts)]) -> Rig {
 }
 
 // Runs some steps, and returns the mean of what each coil really drew. Noise in the pings moves the
-// true power a little to each side of what was planned.
+// true power a little to each side of what was planned, and a meter that reads low raises it.
 fn Rig.run(edit self, steps: Int) -> List<F64> {
+  unmetered = max(-@kitchen.board.meter_offset_watts, 0.0) * F64(@hob.size())
   var means = List.filled(@hob.size(), 0.0)
   for _ in 0..steps {
     with Coils = edit @kitchen { @hob.step() }
     drawn = List.filled_by(@hob.size(), burner => @kitchen.watts(burner))
-    expect drawn.sum() <= F64(@hob.limit()) * 1.03
+    expect drawn.sum() <= F64(@hob.limit()) * 1.03 + 2.0 * unmetered
     for burner, watts in drawn { means[burner] += watts / F64(steps) }
   }
 

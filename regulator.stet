@@ -91,8 +91,9 @@ pub spec fn Regulator.sure_watts(self) -> Int {
   @rated_strength / 1_800_000 + 1
 }
 
-// The burst that comes nearest to these watts. It's none if even the shortest would be too much.
-pub fn Regulator.plan(edit self, pot: Pot, watts: Watts) -> Burst? {
+// The burst that comes nearest to these watts, which are one slice of `grant`. It's none if even
+// the shortest would be too much.
+pub fn Regulator.plan(edit self, pot: Pot, watts: Watts, grant: Watts) -> Burst? {
   claim if result is some(burst) { watts > 0 and burst.hertz * 10 >= pot.resonance * 11 }
   claim if result is some(burst) { @gives(pot, burst, watts) } else { @is_too_little(pot, watts) }
   claim if watts >= @sure_watts() { result is not none }
@@ -100,7 +101,10 @@ pub fn Regulator.plan(edit self, pot: Pot, watts: Watts) -> Burst? {
   proof sure_watts_are_enough(self, pot, watts)
   if watts == 0 { return none }
   burst = try @burst_for(pot, watts)
-  @unmetered = Forecast { pot, milliwatts: @milliwatts(pot, burst) }
+
+  // A meter's error would be magnified if it were learned in a small slice, and applied to a turn.
+  is_large = 2 * watts >= grant
+  @unmetered = if is_large { Forecast { pot, milliwatts: @milliwatts(pot, burst) } } else { none }
   burst
 }
 

@@ -14,7 +14,7 @@ fn Regulator.run(edit self, board: Board, cookware: Cookware, watts: Watts, burs
   pot = measure(board, cookware)
   var drawn = 0.0
   for _ in 0..bursts {
-    drawn = @plan(pot, watts).map(burst => board.watts(cookware, burst)) else 0.0
+    drawn = @plan(pot, watts, watts).map(burst => board.watts(cookware, burst)) else 0.0
     milliwatts = (drawn * 1_000.0).to_int() else panic("the power isn't a number")
     @learn(pot, if board.is_meter_working { u32(milliwatts) } else { 0 })
   }
@@ -53,7 +53,7 @@ test "the first burst gives about 80% of its watts, for any pot and any inverter
   cookware = Cookware { microhenries: reactance / omega * 1e6, ohms, is_suitable: true }
 
   var regulator = Regulator.new(rating)
-  burst = regulator.plan(pot, watts) else {
+  burst = regulator.plan(pot, watts, watts) else {
     expect board.watts(cookware, Burst { hertz: 100_000, micros: 1 }) > 0.79 * F64(watts)
     return
   }
@@ -95,7 +95,7 @@ test "one reading that's 40% low or 10% high moves the power by under 3%" {
   var regulator = Regulator.new(Rating {})
   _ = regulator.run(Board {}, iron_pot, 3_000, 100)
   pot = measure(Board {}, iron_pot)
-  _ = regulator.plan(pot, 3_000)
+  _ = regulator.plan(pot, 3_000, 3_000)
   regulator.learn(pot, each(1_800_000, 3_300_000))
   expect 2_910.0 < regulator.run(Board {}, iron_pot, 3_000, 1) < 3_090.0
 }
@@ -103,12 +103,22 @@ test "one reading that's 40% low or 10% high moves the power by under 3%" {
 test "nothing is learned from a burst in which the resonance or the damping changed" {
   var regulator = Regulator.new(Rating {})
   strength = regulator.strength
-  _ = regulator.plan(Pot { resonance: 25_000, damping: 20_000 }, 3_000)
+  _ = regulator.plan(Pot { resonance: 25_000, damping: 20_000 }, 3_000, 3_000)
 
   (resonance, damping) =
     each((24_000, 20_000), (26_000, 20_000), (25_000, 18_500), (25_000, 21_500))
   regulator.learn(Pot { resonance, damping }, 2_400_000)
   expect regulator.strength == strength
+}
+
+test "a slice is learned from if it's at least half of the grant" {
+  watts = each(1_499, 1_500)
+  var regulator = Regulator.new(Rating {})
+  strength = regulator.strength
+  pot = measure(Board {}, iron_pot)
+  _ = regulator.plan(pot, watts, 3_000)
+  regulator.learn(pot, 1_200_000)
+  expect (regulator.strength < strength) == (watts == 1_500)
 }
 
 test "a burst is learned from only once" {
@@ -136,7 +146,7 @@ test "it recovers from any readings" (readings: List<u32>) {
   var regulator = Regulator.new(Rating {})
   pot = measure(Board {}, iron_pot)
   for reading in readings {
-    _ = regulator.plan(pot, 3_000)
+    _ = regulator.plan(pot, 3_000, 3_000)
     regulator.learn(pot, reading)
   }
 
