@@ -312,6 +312,12 @@ test "each of a hundred burners gets its own request" {
   expect rig.settles_at(requests)
 }
 
+test "a step that finds 200,000 pots at once doesn't take too long" {
+  var rig = Rig.new(400_000_000, List.filled(200_000, (iron_pot, Watts(5_000))))
+  _ = rig.run(1)
+  for burner in 0..200_000 { expect rig.hob.report(burner).granted == 2_000 }
+}
+
 test "a hob may have no burners" {
   var rig = Rig.new(5_000, [])
   expect rig.run(2).is_empty()
