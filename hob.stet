@@ -174,6 +174,8 @@ pub fn Hob.step(edit self) uses Coils {
     burner.regulator.rated_strength == (old @burners)[number].regulator.rated_strength
   }
 
+  // However many pots come or go, the supply is shared out just once.
+  claim supply.fair_level.calls.size <= 1
   claim terminates
 
   @sense()
