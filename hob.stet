@@ -221,8 +221,9 @@ fn Hob.sense(edit self) {
     burner.meter.record(milliwatts, round_size)
     burner.load = ring.recognize(Coils.ping(number))
     if burner.load is :pot(pot) { burner.regulator.learn(pot, milliwatts) }
-    @supply.ask(number, burner.ask())
   }
+
+  @supply.ask_all(number => @burners[number].ask())
 }
 
 // How hot a rationed burner runs in its turn. If any of them couldn't take that much, it would lose

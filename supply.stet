@@ -35,6 +35,15 @@ pub fn Supply.ask(edit self, burner: Size, watts: Watts) {
   @level = fair_level(@asks, @limit)
 }
 
+// Replaces every burner's ask, and only then finds the level.
+pub fn Supply.ask_all(edit self, ask_of: pure fn(Size) -> Watts) {
+  claim @asks.size == old @asks.size and @limit == old @limit
+  claim every burner, ask in @asks { ask == ask_of(burner) }
+
+  for burner, edit ask in @asks { ask = ask_of(burner) }
+  @level = fair_level(@asks, @limit)
+}
+
 pub fn Supply.set_limit(edit self, limit: Watts) {
   @limit = limit
   @level = fair_level(@asks, limit)
