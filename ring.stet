@@ -50,6 +50,14 @@ pub data Pot { resonance: Resonance, damping: Damping }
 pub type Load = pot(Pot) | no_pot | unreadable
 
 pub fn recognize(ring: Ring) -> Load {
+  // Only a ring that fades is a pot. At a Q of 10, a lobe is e^(π/20), or 1.17, times the next.
+  claim if result is :pot(_) {
+    find_lobe(ring, 1, 1, min_first_lobe_counts) is some(first)
+      and find_lobe(ring, first.next_sample, -1, min_lobe_counts) is some(second)
+      and find_lobe(ring, second.next_sample, 1, min_lobe_counts) is some(third)
+      and 100 * (first.area + second.area) >= 117 * (second.area + third.area)
+  }
+
   if roughness(ring) > max_roughness { return :unreadable }
 
   first = find_lobe(ring, 1, 1, min_first_lobe_counts) else return :unreadable
@@ -105,6 +113,11 @@ type Lobe { area: Area, end_ticks: Ticks, next_sample: Position }
 fn find_lobe(ring: Ring, start: Position, sign: Int, min_counts: Int) -> Lobe? {
   require sign == 1 or sign == -1
   require min_counts > 0
+  claim if result is some(lobe) {
+    start < lobe.next_sample
+      and sign * ring[lobe.next_sample] <= 0
+      and lobe.area == ring[start..lobe.next_sample].sum(sample => max(sign * sample, 0))
+  }
 
   var area = 0, previous = 0, has_risen = false
   for at in start..ring_size {
@@ -127,6 +140,7 @@ fn find_lobe(ring: Ring, start: Position, sign: Int, min_counts: Int) -> Lobe? {
 fn fade_per_radian(earlier: Int, later: Int) -> Int {
   require 1 <= earlier <= 2 * max_area and 1 <= later <= 2 * max_area
   claim 0 <= result <= one
+  claim if 20 * result > one { 100 * earlier >= 117 * later }
 
   if later >= earlier { return 0 }
 
