@@ -142,12 +142,13 @@ test "a spoon's faint ring is unreadable if it's cut short too gently to look li
 test "wherever a ring stops, and however faint it is, it doesn't make a pot of what isn't one" {
   board = Board { nanofarads: each(330.0, 540.0, 1_500.0) }
   cookware = each(spoon, aluminum_pot, bare_coil)
+  offset = each(-20, 0, 3, 4)
   var rng = random.new(0)
   for gain in 25..=100 by 3 {
     var ring = board.ring(cookware, edit rng)
-    for edit sample in ring { sample = i16(Int(sample) * gain / 100) }
+    for edit sample in ring { sample = i16(Int(sample) * gain / 100 + offset) }
     for at in reverse 0..ring_size {
-      ring[at] = i16(rng.between(-4, 4))
+      ring[at] = i16(offset + rng.between(-4, 4))
       expect recognize(ring) is not :pot(_)
     }
   }
