@@ -68,10 +68,12 @@ pub fn recognize(ring: Ring) -> Load {
   period = second.end_ticks
   if (period - 2 * first.end_ticks).abs() > period / 16 { return :unreadable }
 
-  // A third lobe that stops early would pass for fading, and one that's drawn out by noise or an
-  // offset would hide some.
-  third_ticks = third.end_ticks - period
-  if (third_ticks - period / 2).abs() > period / 4 { return :unreadable }
+  // A third lobe that's drawn out by noise or an offset would hide some of the fading.
+  if third.end_ticks - period > period * 3 / 4 { return :unreadable }
+
+  // Each lobe shrinks by the same ratio. A third that has under a fifth of its due was cut short,
+  // which would pass for fading.
+  if 5 * third.area * first.area < second.area * second.area { return :unreadable }
 
   // Each sum has a lobe of each sign, so that a small offset cancels, and isn't taken for fading.
   fade = fade_per_radian(first.area + second.area, second.area + third.area)
