@@ -89,6 +89,22 @@ test "a pan whose Q is just under 10 is heated, and one that's just over stays c
   expect rig.settles_at([3_000, 0])
 }
 
+test "a pan on the line comes and goes at random, and the other pots still average their grants" {
+  borderline = kitchen.Cookware { microhenries: 54.0, ohms: 1.003, is_suitable: true }
+  var rig = Rig.new(7_000, [(iron_pot, 7_000), (steel_pot, 7_000), (borderline, 7_000)])
+  _ = rig.run(500)
+
+  var granted = 0.0, drawn = [0.0, 0.0]
+  for _ in 0..20_000 {
+    watts = rig.run(1)
+    granted += F64(rig.hob.report(0).granted)
+    for burner in 0..2 { drawn[burner] += watts[burner] }
+  }
+
+  expect 2_600.0 < granted / 20_000.0 < 3_200.0
+  for total in drawn { expect 0.97 < total / granted < 1.03 }
+}
+
 test "a lifted pot loses its power in the next step, and gets it again when it's put back" {
   var rig = Rig.new(8_000, [(iron_pot, 6_000), (steel_pot, 6_000)])
   expect rig.settles_at([4_000, 4_000])

@@ -56,6 +56,14 @@ test "a pot is still found through 16 counts of noise" {
   for seed in 0..500 { expect recognize(ring_of(cookware, seed, 16)) is :pot(_) }
 }
 
+test "a pot is still found with a gain of 50% to 130%" {
+  cookware = each(iron_pot, steel_pot, iron_griddle)
+  for gain in 50..=130 {
+    flaws = Flaws { noise: 4, offset: 0, gain, spike: none }
+    expect recognize(flawed_ring(cookware, flaws, gain)) is :pot(_)
+  }
+}
+
 test "a spoon, an aluminum pot and a bare coil are no pot" {
   cookware = each(spoon, aluminum_pot, bare_coil)
   for seed in 0..500 { expect recognize(ring_of(cookware, seed, 16)) == :no_pot }
