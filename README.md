@@ -35,7 +35,7 @@ fn main() {
 }
 ```
 
-`Kitchen` simulates the coils. For others, implement the three operations of `Coils` (coils.stet), and give `Hob.new` your inverter's `Rating`.
+`Kitchen` simulates the coils. For others, implement the three operations of `Coils` (coils.stet), and give `Hob.new` your inverter's `Rating`. All of a step's pings have to fit in 200 µs, so real coils would have to be pinged together.
 
 demo/ follows a morning in the kitchen, and prints [this](demo/output.txt):
 
@@ -48,10 +48,10 @@ These hold for any number of burners, and whatever the coils answer. A *round* h
 
 **Safety** (hob.stet and ring.stet)
 - Every step pings every coil. A coil is only driven if its burner is on and that ping was recognized as a pot, and then just once, at least 10% above the resonance that it measured.
-- Nothing is recognized as a pot unless its measured Q is 10 or less, to two decimal places.
-- A step ends, as long as the coils' operations do, and none of its indexes or arithmetic can panic.
+- Nothing is recognized as a pot unless its measured Q is 10 or less: the three half cycles that were found in its ring have to shrink by a mean factor of 1.17 or more.
+- A step ends, as long as the coils' operations do, and none of its indexes or arithmetic can panic. It shares out the supply at most once, however many pots came or went.
 
-These proofs stop at the measurement. That it matches what's on the coil is only tested.
+These proofs stop at the measurement. That the right half cycles are found, and that it matches what's on the coil, is only tested.
 
 **Sharing** (laws.stet, hob.stet and slices.stet)
 - Granted watts never total more than the limit, and nor do the watts that are dealt out for any one slice.
@@ -64,7 +64,7 @@ These proofs stop at the measurement. That it matches what's on the coil is only
 **Heating** (hob.stet and regulator.stet)
 - A pot's burst gives at most 1% more than it was dealt. It gives at most 1% and a microsecond's worth less, unless it's already the hottest that keeps 10% above resonance.
 - A pot that's dealt any watts gets a burst, unless even a microsecond at 100 kHz would give 99% of them or more. On the default rating, one that's granted 120 W or more is always driven in its turn.
-- The inverter's strength is learned from the meter, and stays between half and four times what the `Rating` that you gave implies.
+- The inverter's strength is learned from the meter, and stays between half and four times what the `Rating` that you gave implies. A burner that's granted nothing in a step forgets all that it learned.
 
 These watts are by the circuit's equation, for the pot that was measured and the strength that was learned. That they match the true power is only tested.
 
@@ -74,9 +74,9 @@ These watts are by the circuit's equation, for the pot that was measured and the
 
 ## What's only tested
 These are tested against the simulation, and never on real hardware:
-- **Telling a pot from a spoon,** an aluminum pot or a bare coil, even with noise, an offset or the wrong gain in the converter. Catching a lifted pot in the next step rests on this.
+- **Telling a pot from a spoon,** an aluminum pot or a bare coil. None of those is taken for a pot with noise, an offset or the wrong gain in the converter, or if its ring is cut short. A pot is still found through 16 counts of noise, or at 50% to 130% of the gain. Catching a lifted pot in the next step rests on this. The gain has to be steady during a ring, since a drop of a fifth can pass for a pot's damping, and give a spoon or an aluminum pot a burst.
 - **Where the line falls.** With the usual noise, a true Q of 10.2 is no pot. A Q of 9.7 is a pot from 12 to 40 kHz, and a Q of 9 is up to 90 kHz. The lines that make a ring `unreadable` are tested on each side too.
-- **The measurement.** For the three simulated pots it's within 1% of the true resonance, and for a Q of 1.5 to 9 at 13 to 88 kHz it's within 2%. For generated cookware and a flawed converter, it's never low enough to use up the 10% margin.
+- **The measurement.** For the three simulated pots it's within 1% of the true resonance, and for a Q of 1.5 to 9 at 13 to 88 kHz it's within 2%. Heavily damped pots are the hardest, and are under 5% low with an offset, the wrong gain and 16 counts of noise. For generated cookware and a worse converter, no case has been found that uses up the 10% margin.
 - **True power.** On the rated bus, the three simulated pots start at about 80% of their grants, and reach 97% in 50 rounds, if they can take that much. After 100 rounds they average within 1%, even on a bus of 480 to 615 V. A tiny grant may be a further 0.2 W off. A round is longer when pots take turns, so they rise more slowly:
 
   | Pots taking turns | At 97% | Within 1% |
@@ -86,8 +86,9 @@ These are tested against the simulation, and never on real hardware:
   | 12 | 1.2 s | 2.4 s |
 
   A pot that resonates much higher has coarser steps at low power, and may settle further under its grant.
-- **Learning.** A surge that adds 15% to 100% to the power is corrected after one burst. Nothing is learned from a dead meter, or from a burst in which the pot was swapped, and a burner forgets what it learned when it's granted nothing.
+- **Learning.** A surge that adds 15% to 100% to the power is corrected after one burst of at least half the grant. Nothing is learned from a smaller one, from a dead meter, or from a burst in which the pot was swapped. A meter that's up to 10 W off moves the power that a pot settles at by at most twice as much.
+- **Grants that keep changing.** Beside a pan that comes and goes at random, pots average within 3% of their grants. Changes that repeat in time with the turns aren't evened out (NOTES.md).
 
-The limit is on granted watts, so leave some room below the breaker's rating. With the three simulated pots and the usual noise, one slice's true draw can be up to 3% over, and noisier coils, a surge or a wrong meter add to that.
+The limit is on granted watts, so leave some room below the breaker's rating. With the three simulated pots and the usual noise, one slice's true draw can be up to 3% over, and a poorer converter, a surge or a wrong meter add to that. A stuck meter can double a burner's draw.
 
 The demo's build checks that a step doesn't allocate. A burner's number, and the range of any watts or rating that you pass, are checked at run time.

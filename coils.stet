@@ -15,7 +15,8 @@ pub const samples_per_second = 1_000_000
 pub const ring_size = 128
 
 // A coil's current after a ping, in the counts of a 12-bit converter. It starts from zero at the
-// first sample, and swings positive first, over most of the converter's range.
+// first sample, and swings positive first, over most of the converter's range. The converter's gain
+// has to be steady, since a drop can't be told from a pot's damping.
 pub type Ring = [i16; ring_size]
 
 pub type Hertz = Int where 1 <= it <= max_hertz
