@@ -256,6 +256,9 @@ fn Hob.peak_watts(self) -> Watts {
 fn Hob.drive(edit self) {
   proved require every number, watts in @slice { @supply.granted(number) > 0 or watts == 0 }
   claim every number, burner in @burners { burner.is_driven_at(number, @slice[number]) }
+  claim every number, burner in @burners {
+    if @supply.granted(number) == 0 { burner.regulator.is_fresh() }
+  }
 
   for number, edit burner in @burners {
     invariant every done in 0..number { @burners[done].is_driven_at(done, @slice[done]) }

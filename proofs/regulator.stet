@@ -89,16 +89,7 @@ proof fn hertz_for_is_near(pot: Pot, squared: Int, hertz: Hertz) {
   spec down = pot.resonance * one / hertz
   spec root = fixed.square_root(squared)
   spec wide_root = fixed.square_root(squared + 4 * one * one)
-  ratios_are_reciprocal(hertz, pot.resonance)
   roots_solve_it(up, down, squared, root, wide_root)
-}
-
-proof fn ratios_are_reciprocal(hertz: Int, resonance: Int) {
-  require hertz > 0 and resonance > 0
-
-  spec up = hertz * one / resonance
-  spec down = resonance * one / hertz
-  claim up * down <= one * one < (up + 1) * (down + 1)
 }
 
 // A ratio and its reciprocal have (up + down)² = (up - down)² + 4.
@@ -161,7 +152,6 @@ proof fn cut_burst_is_near(regulator: Regulator, pot: Pot, hertz: Hertz, micros:
   uncut_is_near(regulator.numerator(pot), impedance)
   mul_monotonic(9 * top, 10 * (uncut + 2) * impedance, micros)
   mul_monotonic(9_996 * uncut * impedance, 9_000 * top, micros)
-  scaling_keeps_order(9_996 * uncut * micros, 18_018_000 * (ideal + 1), impedance)
 }
 
 proof fn uncut_is_near(numerator: Int, impedance: Int) {
