@@ -34,6 +34,9 @@ pub type Nanofarads = Int where 10 <= it <= 10_000
 pub data Rating { bus_volts: Volts = 560, nanofarads: Nanofarads = 540 }
 
 pub port Coils {
+  // The voltage that feeds all the inverters, in whole volts.
+  read_bus_volts() -> u32
+
   // The power that a coil drew since its last ping, as a mean over one whole step.
   read_milliwatts(burner: Size) -> u32
 

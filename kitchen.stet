@@ -24,7 +24,10 @@ pub data Board {
   nanofarads: F64 = 540.0,
   noise_counts: u8 = 4,  // Each sample of a ring is off by up to this much.
   is_meter_working: Bool = true,
-  meter_offset_watts: F64 = 0.0,  // A working meter reads this much too high.
+  meter_offset_watts: F64 = 0.0,   // A working meter reads this much too high.
+  meter_gain: F64 = 1.0,           // It reads this share of the true power, before the offset.
+  stuck_meter_watts: F64? = none,  // It reads this, whatever the coil draws.
+  stuck_bus_reading: u32? = none,  // The bus voltage reads as this, whatever it really is.
 }
 
 // The frequency at which the coil's and the capacitor's reactances cancel.
@@ -102,11 +105,16 @@ fn Kitchen.harm(self, burner: Size, burst: Burst) -> Harm? {
   none
 }
 
+// A sensor gives the nearest whole number in its range.
+fn to_reading(value: F64) -> u32 { u32(value.round().to_int_clamped(0, u32.max_value())) }
+
 pub Kitchen is Coils {
+  fn read_bus_volts(self) -> u32 { @board.stuck_bus_reading else to_reading(@board.bus_volts) }
+
   fn read_milliwatts(self, burner: Size) -> u32 {
     if not @board.is_meter_working { return 0 }
-    watts = @watts(burner) + @board.meter_offset_watts
-    u32((watts * 1_000.0).round().to_int_clamped(0, u32.max_value()))
+    metered = @watts(burner) * @board.meter_gain + @board.meter_offset_watts
+    to_reading((@board.stuck_meter_watts else metered) * 1_000.0)
   }
 
   fn ping(edit self, burner: Size) -> Ring {

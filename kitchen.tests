@@ -48,6 +48,22 @@ test "a meter's offset is added, but it never reads below zero" with Coils = Kit
   expect Coils.read_milliwatts(0) == 0
 }
 
+test "a meter can read a share of the power, or stick" with Coils = Kitchen.new(1) {
+  Coils.place(0, iron_pot)
+  Coils.drive(0, full_burst)
+  Coils.board.meter_gain = 0.5
+  expect Coils.read_milliwatts(0) / 1_000 == 2_893
+  Coils.board.stuck_meter_watts = 4_900.0
+  expect Coils.read_milliwatts(0) == 4_900_000
+}
+
+test "the bus is read to the nearest volt, unless the reading sticks" with Coils = Kitchen.new(1) {
+  Coils.board.bus_volts = 419.6
+  expect Coils.read_bus_volts() == 420
+  Coils.board.stuck_bus_reading = 0
+  expect Coils.read_bus_volts() == 0
+}
+
 test "a pot that's lifted gets half of its last burst" with Coils = Kitchen.new(1) {
   Coils.place(0, iron_pot)
   Coils.drive(0, full_burst)

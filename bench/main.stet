@@ -12,6 +12,8 @@ const pings = 4_000_000
 type Replay { rings: List<Ring>, next: Size = 0, bursts: Int = 0 }
 
 Replay is Coils {
+  fn read_bus_volts(self) -> u32 { 560 }
+
   fn read_milliwatts(self, _burner: Size) -> u32 { 5_000_000 }
 
   fn ping(edit self, _burner: Size) -> Ring {
