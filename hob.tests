@@ -3,6 +3,8 @@
 
 import ./kitchen { Kitchen, aluminum_pot, bare_coil, iron_griddle, iron_pot, spoon, steel_pot }
 
+const steps_per_second = 500
+
 type Rig { hob: Hob, kitchen: Kitchen }
 
 fn Rig.new(limit: Watts, burners: [(kitchen.Cookware, Watts)]) -> Rig {
@@ -15,20 +17,32 @@ fn Rig.new(limit: Watts, burners: [(kitchen.Cookware, Watts)]) -> Rig {
   rig
 }
 
+// Runs one step, and returns what each coil really drew.
+fn Rig.step(edit self) -> List<F64> {
+  with Coils = edit @kitchen { @hob.step() }
+  List.filled_by(@hob.size(), burner => @kitchen.watts(burner))
+}
+
 // Runs some steps, and returns the mean of what each coil really drew. Noise in the pings moves the
 // true power a little to each side of what was planned, and a meter that reads low raises it.
 fn Rig.run(edit self, steps: Int) -> List<F64> {
   unmetered = max(-@kitchen.board.meter_offset_watts, 0.0) * F64(@hob.size())
   var means = List.filled(@hob.size(), 0.0)
   for _ in 0..steps {
-    with Coils = edit @kitchen { @hob.step() }
-    drawn = List.filled_by(@hob.size(), burner => @kitchen.watts(burner))
+    drawn = @step()
     expect drawn.sum() <= F64(@hob.limit()) * 1.03 + 2.0 * unmetered
     for burner, watts in drawn { means[burner] += watts / F64(steps) }
   }
 
   means
 }
+
+// Runs for some seconds, and returns what burner 0 really drew in each slice, even over the limit.
+fn Rig.record(edit self, seconds: Size) -> List<F64> {
+  List.filled_by(seconds * steps_per_second, _ => @step()[0])
+}
+
+fn mean_of(drawn: [F64]) -> F64 { drawn.sum() / F64(drawn.size) }
 
 // Whether the coils draw these watts, to within 1%, after a fifth of a second. That's only long
 // enough if no more than two pots are taking turns.
@@ -258,6 +272,42 @@ test "a pot that's put back starts at 80%, whatever the idle coil's meter read" 
   rig.hob.request(0, 5_000)
   rig.kitchen.place(0, iron_pot)
   expect 3_900.0 < rig.run(1)[0] < 4_100.0
+}
+
+test "a meter that sticks just under the grant adds a tenth at most, and is still reported" {
+  var rig = Rig.new(5_000, [(iron_pot, 5_000)])
+  _ = rig.run(steps_per_second)
+  rig.kitchen.board.stuck_meter_watts = 4_900.0
+  drawn = rig.record(10)
+  expect mean_of(drawn) <= 5_600.0 and drawn.all(watts => watts <= 5_700.0)
+  expect rig.hob.report(0).actual == 4_900
+}
+
+test "a meter that reads 55% adds a tenth at most" {
+  var rig = Rig.new(5_000, [(iron_pot, 5_000)])
+  rig.kitchen.board.meter_gain = 0.55
+  expect rig.record(1).all(watts => watts <= 5_700.0)
+  drawn = rig.record(10)
+  expect mean_of(drawn) <= 5_600.0 and drawn.all(watts => watts <= 5_700.0)
+}
+
+test "the end of a brownout doesn't overdraw the supply, even if the meter has just died" {
+  var rig = Rig.new(5_000, [(iron_pot, 5_000)])
+  rig.kitchen.board.bus_volts = 420.0
+  expect 4_950.0 < mean_of(rig.record(1)[400..]) < 5_050.0
+
+  rig.kitchen.board.is_meter_working = each(true, false)
+  rig.kitchen.board.bus_volts = 560.0
+  for watts in rig.record(10) { expect watts <= 5_150.0 }
+  expect 4_850.0 < mean_of(rig.record(1)) < 5_150.0
+}
+
+test "a meter's error at a simmer adds a tenth at most when the pot is turned up" {
+  var rig = Rig.new(5_000, [(iron_pot, 20)])
+  rig.kitchen.board.meter_offset_watts = -5.0
+  _ = rig.run(steps_per_second)
+  rig.hob.request(0, 5_000)
+  for watts in rig.record(1) { expect watts <= 5_700.0 }
 }
 
 test "swapping pots in the middle of a burst doesn't overdraw the supply" {
