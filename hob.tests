@@ -310,6 +310,53 @@ test "a meter's error at a simmer adds a tenth at most when the pot is turned up
   for watts in rig.record(1) { expect watts <= 5_700.0 }
 }
 
+// From two thirds of the rated voltage to twice it.
+type BelievedVolts = Int where 374 <= it <= 1_120
+type MeterFault = dead | stuck(u16) | percent(u8) | offset(i8)
+type Faults = List<(MeterFault, BelievedVolts, ModestWatts)> where it.size <= 8
+
+// The other 3% is for noise, as in `Rig.run`.
+test "no run of meter faults, on any mains, gives a pot over a tenth more than its grant" (
+  kind: PotKind,
+  faults: Faults,
+) {
+  var rig = Rig.new(5_000, [(shelf[kind], 0)])
+  for (fault, volts, watts) in faults {
+    var board = kitchen.Board { bus_volts: F64(volts) }
+    match fault {
+      :dead => board.is_meter_working = false
+      :stuck(reading) => board.stuck_meter_watts = F64(reading)
+      :percent(share) => board.meter_gain = F64(share) / 100.0
+      :offset(error) => board.meter_offset_watts = F64(error)
+    }
+
+    rig.kitchen.board = board
+    rig.hob.request(0, watts)
+    for _ in 0..100 { expect rig.step()[0] <= F64(watts) * 1.1 * 1.03 }
+  }
+}
+
+type Mains = List<(BelievedVolts, u8)> where it.size <= 8
+
+test "a rise in the mains is allowed for at once, in a turn and in what it leaves over" (
+  kinds: [PotKind; 2],
+  watts: TurnWatts,
+  left_over: u8,
+  mains: Mains,
+) {
+  small = 2 * Int(left_over)
+  var rig = Rig.new(watts + small, kinds.map(kind => (shelf[kind], Watts(watts))))
+  _ = rig.run(300)
+  for (volts, steps) in mains {
+    rig.kitchen.board.bus_volts = F64(volts)
+    drawn = rig.run(1)
+
+    // On a lower mains a pot may not take a full turn, and then more is left over.
+    if mains.all(((each, _)) => each >= 480) { expect min(drawn[0], drawn[1]) <= F64(small) * 1.04 }
+    _ = rig.run(steps)
+  }
+}
+
 test "swapping pots in the middle of a burst doesn't overdraw the supply" {
   var rig = Rig.new(6_000, [(steel_pot, 6_000)])
   expect rig.settles_at([6_000])
