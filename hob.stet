@@ -42,7 +42,7 @@ pub fn Hob.new(burners: Size, limit: Watts, rating: Rating = Rating {}) -> Hob {
     result.report(burner) == Report { load: :no_pot, requested: 0, granted: 0, actual: 0 }
   }
 
-  claim every burner in result.burners { burner.regulator.is_rated_for(rating) }
+  claim every burner in result.burners { burner.regulator.rating == rating }
 
   Hob {
     burners: List.filled(burners, Burner { regulator: Regulator.new(rating), meter: Meter.new() }),
@@ -134,6 +134,12 @@ pub fn Hob.step(edit self) uses Coils {
   claim before Coils.drive(burner, _) { not Coils.drive(burner) called }
   claim every number, burner in @burners { burner.is_driven_at(number, @slice[number]) }
 
+  // Those bursts are planned for the voltage that was read in this step.
+  claim before Coils.drive(_, _) { Coils.read_bus_volts() returned _ }
+  claim Coils.read_bus_volts.calls.size == 1
+  claim last Coils.read_bus_volts() returned reading
+    and every burner in @burners { burner.regulator.is_set_for(reading) }
+
   // A pot with a grant of `sure_watts` isn't left cold. It's driven in every step if it has all
   // that it asked for, and otherwise whenever it heads the queue, as it does once in each round.
   claim every number, burner in @burners {
@@ -171,7 +177,7 @@ pub fn Hob.step(edit self) uses Coils {
   }
 
   claim every number, burner in @burners {
-    burner.regulator.rated_strength == (old @burners)[number].regulator.rated_strength
+    burner.regulator.rating == (old @burners)[number].regulator.rating
   }
 
   // However many pots come or go, the supply is shared out just once.
@@ -205,6 +211,7 @@ spec fn Burner.is_driven_at(self, number: Size, watts: Watts) -> Bool {
 
 fn Hob.sense(edit self) {
   round_size = slices.round_size(@supply)
+  bus_volts = Coils.read_bus_volts()
   for number in 0..@size() {
     invariant every at, burner in @burners { burner.request == (old @burners)[at].request }
     invariant every done in 0..number {
@@ -221,6 +228,7 @@ fn Hob.sense(edit self) {
     burner.meter.record(milliwatts, round_size)
     burner.load = ring.recognize(Coils.ping(number))
     if burner.load is :pot(pot) { burner.regulator.learn(pot, milliwatts) }
+    burner.regulator.set_bus_volts(bus_volts)
   }
 
   @supply.ask_all(number => @burners[number].ask())

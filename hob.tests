@@ -310,6 +310,30 @@ test "a meter's error at a simmer adds a tenth at most when the pot is turned up
   for watts in rig.record(1) { expect watts <= 5_700.0 }
 }
 
+test "the meter makes up for a bus that reads low, after one burst" {
+  var rig = Rig.new(5_000, [(iron_pot, 5_000)])
+  rig.kitchen.board.stuck_bus_reading = 400
+  _ = rig.step()
+  _ = rig.run(steps_per_second - 1)
+  expect 4_950.0 < rig.run(100)[0] < 5_050.0
+}
+
+test "a pot starts at 80% and settles, in a brownout or with a bus reading too low to believe" {
+  (volts, reading) = each((400.0, 400), (560.0, 0), (560.0, 373))
+  var rig = Rig.new(5_000, [(iron_pot, 5_000)])
+  rig.kitchen.board = kitchen.Board { bus_volts: volts, stuck_bus_reading: u32(reading) }
+  expect 3_900.0 < rig.run(1)[0] < 4_100.0
+  _ = rig.run(steps_per_second - 1)
+  expect 4_950.0 < rig.run(100)[0] < 5_050.0
+}
+
+test "the meter makes up for a capacitor that's 5% under its rating" {
+  var rig = Rig.new(5_000, [(iron_pot, 5_000)])
+  rig.kitchen.board.nanofarads = 513.0
+  _ = rig.run(steps_per_second)
+  expect 4_950.0 < rig.run(100)[0] < 5_050.0
+}
+
 // From two thirds of the rated voltage to twice it.
 type BelievedVolts = Int where 374 <= it <= 1_120
 type MeterFault = dead | stuck(u16) | percent(u8) | offset(i8)

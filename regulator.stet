@@ -4,7 +4,8 @@
 //
 // where detuning is hertz / resonance - resonance / hertz, and strength is 4V²C/π. Each ping gives
 // the resonance and the damping, so the frequency is solved for, and is right from the first burst
-// of a turn or after a pot slides. Only the strength has to be learned, from the meter.
+// of a turn or after a pot slides. V is read in each step, so the meter only has to correct the
+// strength for what the rating or that reading gets wrong.
 
 part proofs/regulator
 
@@ -15,47 +16,96 @@ import ./fixed { one }
 import ./ring { Pot }
 import ./supply { Watts }
 
-// The strength follows the meter over about this many bursts.
+// The correction follows the meter over about this many bursts.
 const learning_bursts = 16
 
-type RatedNanojoules = Int where 0 <= it < 1 << 34
-type Nanojoules = Int where 0 <= it < 1 << 36
+// A strength that's ten elevenths of the rated one raises the power by a tenth.
+const min_correction = (one * 10).ceil_div(11)
+
+// From two thirds of the lowest rating to twice the highest.
+type BusVolts = Int where 8 <= it <= 2_000
+type RatedNanojoules = Int where 1 <= it < 1 << 36
+type Nanojoules = Int where 0 <= it < 1 << 40
+
+// The true strength over the rated one at the same voltage, in fixed point.
+type Correction = Int where min_correction <= it < 16 * one
 
 // What a burst should draw, if its pot stays as it was.
 type Forecast { pot: Pot, milliwatts: Size }
 
 pub type Regulator {
-  pub readonly rated_strength: RatedNanojoules,
-  strength: Nanojoules,
+  pub readonly rating: Rating,
+  volts: BusVolts,
+  correction: Correction = one,
   unmetered: Forecast? = none,
 }
   // No run of readings takes the strength far from the rating.
-  claim @rated_strength / 2 <= @strength <= 4 * @rated_strength
+  claim 2 * @rating.bus_volts <= 3 * @volts <= 6 * @rating.bus_volts
+  claim @correction <= max_correction(@rating, @volts)
 
-// The rated strength is 4V²C/π rounded down, where π is between 3.14159 and 3.1416.
-pub spec fn Regulator.is_rated_for(self, rating: Rating) -> Bool {
-  scaled = 400_000 * rating.bus_volts * rating.bus_volts * rating.nanofarads
-  @rated_strength * 314_159 <= scaled < (@rated_strength + 1) * 314_160
+// It plans for this reading of the bus, as far as that's believed.
+pub spec fn Regulator.is_set_for(self, reading: u32) -> Bool {
+  rated = @rating.bus_volts
+  if 3 * reading < 2 * rated { return @volts == rated }
+  if reading > 2 * rated { return @volts == 2 * rated }
+  @volts == reading
 }
 
-// It has learned nothing and awaits no reading, so its next burst is for 80% on the rated mains.
+// It has learned nothing and awaits no reading, so its next burst is for 80%.
 pub spec fn Regulator.is_fresh(self) -> Bool {
-  @strength == @rated_strength * 100 / 80 and @unmetered is none
+  @correction == one * 100 / 80 and @unmetered is none
 }
 
 pub fn Regulator.new(rating: Rating) -> Regulator {
-  claim result.is_rated_for(rating) and result.is_fresh()
+  claim result.rating == rating and result.is_fresh()
 
-  rated_strength = 4 * rating.bus_volts * rating.bus_volts * rating.nanofarads * 113 / 355
-  var regulator = Regulator { rated_strength, strength: rated_strength }
+  var regulator = Regulator { rating, volts: rating.bus_volts }
   regulator.reset()
   regulator
 }
 
-// Forgets what was learned. It supposes that the mains is high, so that power starts low and rises.
+// Forgets what was learned. It supposes that the inverter is stronger than its rating, so that
+// power starts low and rises.
 pub fn Regulator.reset(edit self) {
-  @strength = @rated_strength * 5 / 4
+  @correction = one * 5 / 4
   @unmetered = none
+}
+
+// Plans for this reading of the bus from now on.
+pub fn Regulator.set_bus_volts(edit self, reading: u32) {
+  claim @is_set_for(reading)
+
+  // Believing a dead sensor would run the coil up to full power.
+  rated = @rating.bus_volts
+  @volts = if 3 * Int(reading) < 2 * rated { rated } else { min(Int(reading), 2 * rated) }
+  @correction = min(@correction, max_correction(@rating, @volts))
+}
+
+// The strength that the rating calls for at this voltage.
+fn rated_strength(rating: Rating, volts: BusVolts) -> RatedNanojoules {
+  // It's 4V²C/π rounded down, where π is between 3.14159 and 3.1416.
+  spec scaled = 400_000 * volts * volts * rating.nanofarads
+  claim result * 314_159 <= scaled < (result + 1) * 314_160
+
+  4 * volts * volts * rating.nanofarads * 113 / 355
+}
+
+// The meter may cut the power to a quarter, and further if the bus reads low, so that it can always
+// make up for a bus that's really at twice its rating.
+fn max_correction(rating: Rating, volts: BusVolts) -> Int {
+  claim result >= 4 * one
+  claim if 2 * rating.bus_volts <= 3 * volts { result < 16 * one }
+
+  if volts >= rating.bus_volts { return 4 * one }
+  4 * one * rated_strength(rating, rating.bus_volts) / rated_strength(rating, volts)
+}
+
+// The strength that bursts are planned for.
+fn Regulator.strength(self) -> Nanojoules {
+  claim 10 * rated_strength(@rating, @volts) <= 11 * result
+  claim result <= 4 * rated_strength(@rating, max(@volts, @rating.bus_volts))
+
+  (rated_strength(@rating, @volts) * @correction).ceil_div(one)
 }
 
 // The equation at the top of this file, as a mean over a step. It's only rounded at the end.
@@ -66,7 +116,7 @@ pub spec fn Regulator.ideal_milliwatts(self, pot: Pot, hertz: Hertz, micros: Int
   detuned = one * (hertz * hertz - pot.resonance * pot.resonance)
 
   // The divisor is never 0. Saying so here saves proving it in every claim.
-  @strength * pot.resonance * damped * product * one * micros
+  @strength() * pot.resonance * damped * product * one * micros
     / max(1_000_000 * step_micros * (damped * damped + detuned * detuned), 1)
 }
 
@@ -84,11 +134,13 @@ pub spec fn Regulator.is_too_little(self, pot: Pot, watts: Int) -> Bool {
   watts == 0 or @ideal_milliwatts(pot, max_hertz, 1) >= 990 * watts
 }
 
-// No pot finds this much too little, whatever was learned. It's 120 W for the default rating.
+// No pot finds this much too little, whatever was learned.
 pub spec fn Regulator.sure_watts(self) -> Int {
-  claim if @is_rated_for(Rating {}) { result == 120 }
+  claim if @rating == (Rating {}) {
+    if @volts <= 560 { result == 120 } else { result <= 480 }
+  }
 
-  @rated_strength / 1_800_000 + 1
+  rated_strength(@rating, max(@volts, @rating.bus_volts)) / 1_800_000 + 1
 }
 
 // The burst that comes nearest to these watts, which are one slice of `grant`. It's none if even
@@ -116,14 +168,20 @@ pub fn Regulator.learn(edit self, pot: Pot, milliwatts: u32) {
 
   // One wild reading shouldn't keep the pot cold for long.
   ratio = min(Int(milliwatts) * one / forecast.milliwatts, 8 * one)
-  observed = min(@strength * ratio / one, 4 * @rated_strength)
+  observed = min(@correction * ratio / one, max_correction(@rating, @volts))
 
-  // Believing a dead meter would run the coil up to full power.
-  if observed < @rated_strength / 2 { return }
+  // A meter that reads this low is dead, and what was learned before it died is kept.
+  if observed < one / 2 { return }
 
-  // A surge overdraws the supply, so it's corrected at once.
+  // A surge that the bus reading missed overdraws the supply, so it's corrected at once.
   is_surge = ratio > one + one / 8
-  @strength = if is_surge { observed } else { @strength + (observed - @strength) / learning_bursts }
+  change = if is_surge {
+    observed - @correction
+  } else {
+    (observed - @correction) / learning_bursts
+  }
+
+  @correction = max(@correction + change, min_correction)
 }
 
 // The most that this pot can be given without coming too near to resonance.
@@ -174,9 +232,9 @@ fn Regulator.milliwatts(self, pot: Pot, burst: Burst) -> Size {
 
 // Strength × resonance × damping, as milliwatts in fixed point.
 fn Regulator.numerator(self, pot: Pot) -> Int {
-  claim 0 <= result < 1 << 50
+  claim 0 <= result < 1 << 54
 
-  @strength * pot.resonance / 1_000_000 * pot.damping
+  @strength() * pot.resonance / 1_000_000 * pot.damping
 }
 
 // Whether two pings differ by more than noise would explain.

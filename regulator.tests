@@ -12,6 +12,9 @@ fn measure(board: Board, cookware: Cookware) -> Pot {
 // Plans and meters some bursts, and returns the true power of the last.
 fn Regulator.run(edit self, board: Board, cookware: Cookware, watts: Watts, bursts: Int) -> F64 {
   pot = measure(board, cookware)
+  volts = board.bus_volts.to_int() else panic("the voltage isn't a number")
+  @set_bus_volts(board.stuck_bus_reading else u32(volts))
+
   var drawn = 0.0
   for _ in 0..bursts {
     drawn = @plan(pot, watts, watts).map(burst => board.watts(cookware, burst)) else 0.0
@@ -78,17 +81,44 @@ test "a pot that's asked for too much gets the most that it can take" {
   expect (drawn / F64(regulator.max_watts(measure(Board {}, cookware))) - 1.0).abs() < 0.005
 }
 
-test "a surge is corrected after one burst" {
+test "a surge that the bus reading misses is corrected after one burst" {
   var regulator = Regulator.new(Rating {})
   _ = regulator.run(Board { bus_volts: 480.0 }, iron_pot, 3_000, 100)
-  expect 2_970.0 < regulator.run(Board { bus_volts: 615.0 }, iron_pot, 3_000, 2) < 3_030.0
+  surging = Board { bus_volts: 615.0, stuck_bus_reading: 480 }
+  expect 2_970.0 < regulator.run(surging, iron_pot, 3_000, 2) < 3_030.0
 }
 
 test "a surge of 15%, or of twice the power, is corrected after one burst too" {
   var regulator = Regulator.new(Rating {})
   _ = regulator.run(Board {}, iron_pot, 3_000, 100)
-  surging = Board { bus_volts: each(600.0, 800.0) }
+  surging = Board { bus_volts: each(600.0, 800.0), stuck_bus_reading: 560 }
   expect 2_970.0 < regulator.run(surging, iron_pot, 3_000, 2) < 3_030.0
+}
+
+test "the meter makes up for the lowest reading that's believed, even on twice the rated bus" {
+  var regulator = Regulator.new(Rating {})
+  board = Board { bus_volts: 1_120.0, stuck_bus_reading: 374 }
+
+  // That takes the whole correction, which leaves none for the 1% that the harmonics add.
+  expect 3_000.0 < regulator.run(board, iron_pot, 3_000, 2) < 3_060.0
+  expect regulator.correction == max_correction(Rating {}, 374)
+}
+
+fn believed_volts(rated: coils.Volts, reading: u32) -> Int {
+  var regulator = Regulator.new(Rating { bus_volts: rated })
+  regulator.set_bus_volts(reading)
+  regulator.volts
+}
+
+test believed_volts {
+  560, 0               => 560
+  560, 373             => 560
+  560, 374             => 374
+  560, 1_120           => 1_120
+  560, 1_121           => 1_120
+  12, 7                => 12
+  12, 8                => 8
+  1_000, 4_294_967_295 => 2_000
 }
 
 test "one reading that's 40% low or 10% high moves the power by under 3%" {
@@ -102,31 +132,31 @@ test "one reading that's 40% low or 10% high moves the power by under 3%" {
 
 test "nothing is learned from a burst in which the resonance or the damping changed" {
   var regulator = Regulator.new(Rating {})
-  strength = regulator.strength
+  strength = regulator.strength()
   _ = regulator.plan(Pot { resonance: 25_000, damping: 20_000 }, 3_000, 3_000)
 
   (resonance, damping) =
     each((24_000, 20_000), (26_000, 20_000), (25_000, 18_500), (25_000, 21_500))
   regulator.learn(Pot { resonance, damping }, 2_400_000)
-  expect regulator.strength == strength
+  expect regulator.strength() == strength
 }
 
 test "a slice is learned from if it's at least half of the grant" {
   watts = each(1_499, 1_500)
   var regulator = Regulator.new(Rating {})
-  strength = regulator.strength
+  strength = regulator.strength()
   pot = measure(Board {}, iron_pot)
   _ = regulator.plan(pot, watts, 3_000)
   regulator.learn(pot, 1_200_000)
-  expect (regulator.strength < strength) == (watts == 1_500)
+  expect (regulator.strength() < strength) == (watts == 1_500)
 }
 
 test "a burst is learned from only once" {
   var regulator = Regulator.new(Rating {})
   _ = regulator.run(Board {}, iron_pot, 3_000, 1)
-  strength = regulator.strength
+  strength = regulator.strength()
   regulator.learn(measure(Board {}, iron_pot), 2_400_000)
-  expect regulator.strength == strength
+  expect regulator.strength() == strength
 }
 
 test "a dead meter doesn't run the power up" {
@@ -134,12 +164,14 @@ test "a dead meter doesn't run the power up" {
   expect 2_300.0 < regulator.run(Board { is_meter_working: false }, iron_pot, 3_000, 500) < 2_500.0
 }
 
-test "a meter is believed down to half of what the rating predicts, and no further" {
+test "a meter adds a tenth if it reads just over half of what's predicted, and nothing if under" {
   // These mains give 48% and 52% of the rated power.
+  lower = Board { bus_volts: 388.0, stuck_bus_reading: 560 }
+  higher = Board { bus_volts: 404.0, stuck_bus_reading: 560 }
   var under = Regulator.new(Rating {}), over = Regulator.new(Rating {})
-  first = under.run(Board { bus_volts: 388.0 }, iron_pot, 3_000, 1)
-  expect under.run(Board { bus_volts: 388.0 }, iron_pot, 3_000, 100) == first
-  expect 2_970.0 < over.run(Board { bus_volts: 404.0 }, iron_pot, 3_000, 100) < 3_030.0
+  first = under.run(lower, iron_pot, 3_000, 1)
+  expect under.run(lower, iron_pot, 3_000, 100) == first
+  expect 1.09 < over.run(higher, iron_pot, 3_000, 100) / (0.52 * 3_000.0) < 1.11
 }
 
 test "it recovers from any readings" (readings: List<u32>) {

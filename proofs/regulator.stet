@@ -61,7 +61,7 @@ proof fn ideal_is_near(regulator: Regulator, pot: Pot, hertz: Hertz, micros: Int
 
   spec product = hertz * pot.resonance
   spec exact = one * (hertz * hertz - pot.resonance * pot.resonance)
-  spec exact_top = regulator.strength * pot.resonance * pot.damping * one
+  spec exact_top = regulator.strength() * pot.resonance * pot.damping * one
   detuning_is_near(pot, hertz)
   squares_are_near(pot.damping, detuning(pot, hertz), product, exact)
   quotient_is_near(
@@ -71,9 +71,9 @@ proof fn ideal_is_near(regulator: Regulator, pot: Pot, hertz: Hertz, micros: Int
     2_000_000_000 * impedance,
   )
   prove (6 * pot.damping - one) * (6 * pot.damping - one) >= 0
-  spec whole = regulator.strength * pot.resonance / 1_000_000
-  mul_monotonic(1_000_000 * whole, regulator.strength * pot.resonance, pot.damping)
-  mul_monotonic(regulator.strength * pot.resonance, 1_000_000 * (whole + 1), pot.damping)
+  spec whole = regulator.strength() * pot.resonance / 1_000_000
+  mul_monotonic(1_000_000 * whole, regulator.strength() * pot.resonance, pot.damping)
+  mul_monotonic(regulator.strength() * pot.resonance, 1_000_000 * (whole + 1), pot.damping)
   mul_monotonic(1_000_000 * top, exact_top, micros)
 }
 
@@ -169,10 +169,11 @@ proof fn sure_watts_are_enough(regulator: Regulator, pot: Pot, watts: Watts) {
   claim if regulator.is_too_little(pot, watts) { watts < regulator.sure_watts() }
 
   spec impedance = impedance_squared(pot, max_hertz)
-  spec whole = regulator.strength * pot.resonance / 1_000_000
+  spec whole = regulator.strength() * pot.resonance / 1_000_000
   spec ideal = regulator.ideal_milliwatts(pot, max_hertz, 1)
   ideal_is_near(regulator, pot, max_hertz, 1)
   mul_monotonic(pot.damping * one, 3 * impedance, whole)
   scaling_keeps_order(1_998 * ideal, 3 * whole + 3, impedance)
-  product_grows(regulator.strength, 11 * pot.resonance, 4 * regulator.rated_strength, 1_000_000)
+  spec rated = rated_strength(regulator.rating, max(regulator.volts, regulator.rating.bus_volts))
+  product_grows(regulator.strength(), 11 * pot.resonance, 4 * rated, 1_000_000)
 }
