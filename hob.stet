@@ -199,10 +199,13 @@ spec fn Hob.is_slice_dealt(self, number: u64) -> Bool {
 }
 
 // If this burner has a pot, its coil was given a burst of these watts, unless none is that small.
+// Whatever its meter has read, that raised the burst's power by a tenth at most.
 spec fn Burner.is_driven_at(self, number: Size, watts: Watts) -> Bool {
   if @load is :pot(pot) {
     may_rest = @regulator.is_too_little(pot, watts) and watts < @regulator.sure_watts()
-    (last Coils.drive(number, burst) returned _ and @regulator.gives(pot, burst, watts))
+    (last Coils.drive(number, burst) returned _
+        and @regulator.gives(pot, burst, watts)
+        and @regulator.is_within_a_tenth(pot, burst, watts))
       or (may_rest and not Coils.drive(number) called)
   } else {
     true

@@ -109,15 +109,20 @@ fn Regulator.strength(self) -> Nanojoules {
 }
 
 // The equation at the top of this file, as a mean over a step. It's only rounded at the end.
-pub spec fn Regulator.ideal_milliwatts(self, pot: Pot, hertz: Hertz, micros: Int) -> Int {
+spec fn circuit_milliwatts(strength: Int, pot: Pot, hertz: Hertz, micros: Int) -> Int {
   // Both terms of the impedance are multiplied by this, and by `one`, to make them whole numbers.
   product = hertz * pot.resonance
   damped = pot.damping * product
   detuned = one * (hertz * hertz - pot.resonance * pot.resonance)
 
   // The divisor is never 0. Saying so here saves proving it in every claim.
-  @strength() * pot.resonance * damped * product * one * micros
+  strength * pot.resonance * damped * product * one * micros
     / max(1_000_000 * step_micros * (damped * damped + detuned * detuned), 1)
+}
+
+// The same, for the strength that was learned.
+pub spec fn Regulator.ideal_milliwatts(self, pot: Pot, hertz: Hertz, micros: Int) -> Int {
+  circuit_milliwatts(@strength(), pot, hertz, micros)
 }
 
 // By that equation, the burst is at most 1% over these watts. It's at most 1% and a microsecond
@@ -127,6 +132,13 @@ pub spec fn Regulator.gives(self, pot: Pot, burst: Burst, watts: Int) -> Bool {
 
   @ideal_milliwatts(pot, burst.hertz, burst.micros) <= 1_010 * watts
     and (is_hottest or @ideal_milliwatts(pot, burst.hertz, burst.micros + 1) >= 990 * watts)
+}
+
+// By the rating and the voltage alone, the burst is at most a tenth over these watts. Rounding may
+// add 1% and a milliwatt to that.
+pub spec fn Regulator.is_within_a_tenth(self, pot: Pot, burst: Burst, watts: Int) -> Bool {
+  strength = rated_strength(@rating, @volts)
+  circuit_milliwatts(strength, pot, burst.hertz, burst.micros) <= 1_111 * watts + 1
 }
 
 // Even one microsecond at the highest frequency would give 99% of these watts, or more.
@@ -149,10 +161,12 @@ pub fn Regulator.plan(edit self, pot: Pot, watts: Watts, grant: Watts) -> Burst?
   claim if result is some(burst) { watts > 0 and burst.hertz * 10 >= pot.resonance * 11 }
   claim if result is some(burst) { @gives(pot, burst, watts) } else { @is_too_little(pot, watts) }
   claim if watts >= @sure_watts() { result is not none }
+  claim if result is some(burst) { @is_within_a_tenth(pot, burst, watts) }
 
   proof sure_watts_are_enough(self, pot, watts)
   if watts == 0 { return none }
   burst = try @burst_for(pot, watts)
+  proof meter_adds_a_tenth(self, pot, burst, watts)
 
   // A meter's error would be magnified if it were learned in a small slice, and applied to a turn.
   is_large = 2 * watts >= grant

@@ -177,3 +177,26 @@ proof fn sure_watts_are_enough(regulator: Regulator, pot: Pot, watts: Watts) {
   spec rated = rated_strength(regulator.rating, max(regulator.volts, regulator.rating.bus_volts))
   product_grows(regulator.strength(), 11 * pot.resonance, 4 * rated, 1_000_000)
 }
+
+// Power is in proportion to strength, so the bound on the strength is a bound on the power.
+proof fn meter_adds_a_tenth(regulator: Regulator, pot: Pot, burst: Burst, watts: Watts) {
+  require regulator.gives(pot, burst, watts)
+  claim regulator.is_within_a_tenth(pot, burst, watts)
+
+  spec product = burst.hertz * pot.resonance
+  spec damped = pot.damping * product
+  spec detuned = one * (burst.hertz * burst.hertz - pot.resonance * pot.resonance)
+  quotient_is_within_a_tenth(
+    rated_strength(regulator.rating, regulator.volts),
+    regulator.strength(),
+    pot.resonance * damped * product * one * burst.micros,
+    max(1_000_000 * step_micros * (damped * damped + detuned * detuned), 1),
+  )
+}
+
+proof fn quotient_is_within_a_tenth(rated: Int, learned: Int, top: Int, bottom: Int) {
+  require 0 <= 10 * rated <= 11 * learned and top >= 0 and bottom > 0
+  claim 10 * (rated * top / bottom) < 11 * (learned * top / bottom + 1)
+
+  mul_monotonic(10 * rated, 11 * learned, top)
+}
