@@ -119,6 +119,52 @@ test "a pan on the line comes and goes at random, and the other pots still avera
   for total in drawn { expect 0.97 < total / granted < 1.03 }
 }
 
+// Runs some steps, with the third coil unreadable in the last of each `period`.
+fn Rig.run_with_interference(edit self, steps: Int, period: Int) -> List<F64> {
+  // This circuit has too much resistance to ring at all.
+  silent = kitchen.Cookware { ..iron_pot, ohms: 1_000.0 }
+
+  var means = List.filled(@hob.size(), 0.0)
+  for step in 1..=steps {
+    is_hit = step % period == 0
+    @kitchen.place(2, if is_hit { silent } else { iron_pot })
+    for burner, watts in @run(1) { means[burner] += watts / F64(steps) }
+    expect (@hob.report(2).load == :unreadable) == is_hit
+  }
+
+  means
+}
+
+test "pots average their grants beside a coil that's unreadable in a rhythm, and alternate after" {
+  (period, grant) = each((3, 2_722.0), (10, 2_450.0), (2, 2_916.0))
+  var rig = Rig.new(7_000, List.filled(3, (iron_pot, Watts(7_000))))
+  _ = rig.run_with_interference(steps_per_second.round_up(period), period)
+  means = rig.run_with_interference((10 * steps_per_second).round_up(period), period)
+  for mean in means[..2] { expect 0.97 < mean / grant < 1.03 }
+
+  rig.kitchen.place(2, iron_pot)
+  _ = rig.run(steps_per_second)
+  for _ in 0..300 { expect rig.run(1).count(watts => watts > 0.0) == 1 }
+  for mean in rig.run(300) { expect 0.99 < mean / 2_333.0 < 1.01 }
+}
+
+test "a request that changes in time with the turns starves nobody, though no grant changes" {
+  var rig = Rig.new(7_000, List.filled(2, (iron_pot, Watts(7_000))))
+  _ = rig.run(steps_per_second)
+
+  var means = [0.0, 0.0]
+  for step in 0..1_000 {
+    rig.hob.request(1, if step % 2 == 0 { 4_000 } else { 7_000 })
+    drawn = rig.run(1)
+    for burner in 0..2 { means[burner] += drawn[burner] / 1_000.0 }
+
+    // The grants are steady, so they still alternate.
+    expect (drawn[0] - drawn[1]).abs() > 800.0
+  }
+
+  for mean in means { expect 0.97 < mean / 3_500.0 < 1.03 }
+}
+
 test "a lifted pot loses its power in the next step, and gets it again when it's put back" {
   var rig = Rig.new(8_000, [(iron_pot, 6_000), (steel_pot, 6_000)])
   expect rig.settles_at([4_000, 4_000])
