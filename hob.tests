@@ -526,3 +526,47 @@ test "no order of moves harms a coil or overdraws the supply" (moves: List<Move>
     _ = rig.run(1)
   }
 }
+
+type BigWatts = Int where 2_000 <= it <= 7_000
+
+type Change =
+  | neighbor(ShelfPlace)
+  | request(Position, BigWatts)
+  | limit(BigWatts)
+  | mains(MainsVolts)
+
+// Each change is followed by a step, and then by this many more.
+type Pause = Int where 0 <= it <= 400
+type Rhythm = List<(Change, Pause?)> where 1 <= it.size <= 8
+
+test "pots average within 3% of their grants, whatever changes around them in whatever rhythm" (
+  rhythm: Rhythm,
+) {
+  set_time_limit(120s)
+  var rig =
+    Rig.new(7_000, [iron_pot, steel_pot, iron_pot, iron_griddle].map(pot => (pot, Watts(7_000))))
+  _ = rig.run(steps_per_second)
+
+  var steps = 0, granted = [0.0; 3], drawn = [0.0; 3]
+  while steps < 4 * steps_per_second {
+    for (change, pause) in rhythm {
+      match change {
+        :neighbor(at) => rig.kitchen.place(3, shelf[at])
+        :request(burner, watts) => rig.hob.request(burner, watts)
+        :limit(watts) => rig.hob.set_limit(watts)
+        :mains(volts) => rig.kitchen.board.bus_volts = F64(volts)
+      }
+
+      held = 1 + (pause else 0)
+      means = rig.run(held)
+      for burner in 0..3 {
+        granted[burner] += F64(rig.hob.report(burner).granted * held)
+        drawn[burner] += means[burner] * F64(held)
+      }
+
+      steps += held
+    }
+  }
+
+  for burner in 0..3 { expect 0.97 < drawn[burner] / granted[burner] < 1.03 }
+}
