@@ -15,6 +15,7 @@ import ./regulator { Regulator }
 import ./ring
 import ./slices
 import ./supply { Supply }
+import ./turns { Turns }
 
 pub type Damping = ring.Damping
 
@@ -31,8 +32,8 @@ fn Burner.ask(self) -> Watts {
   if @load is :pot(_) { @request } else { 0 }
 }
 
-pub type Hob { burners: List<Burner>, supply: Supply, slice: List<Watts>, slice_number: u64 = 0 }
-  where supply.asks.size == burners.size and slice.size == burners.size
+pub type Hob { burners: List<Burner>, supply: Supply, turns: Turns }
+  where supply.asks.size == burners.size and turns.slice.size == burners.size
   claim every number, burner in @burners { @supply.asks[number] == burner.ask() }
 
 // A hob whose burners are all off.
@@ -47,7 +48,7 @@ pub fn Hob.new(burners: Size, limit: Watts, rating: Rating = Rating {}) -> Hob {
   Hob {
     burners: List.filled(burners, Burner { regulator: Regulator.new(rating), meter: Meter.new() }),
     supply: Supply.new(burners, limit),
-    slice: List<Watts>.filled(burners, 0),
+    turns: Turns.new(burners),
   }
 }
 
@@ -79,7 +80,7 @@ pub fn Hob.request(edit self, burner: Size, watts: Watts) {
 
   // Nothing else changes, apart from the grants.
   claim @size() == (old self).size() and @limit() == (old self).limit()
-  claim @slice_number == old @slice_number
+  claim identical(@turns, old @turns)
   claim every number, state in @burners {
     identical(state, Burner { ..(old @burners)[number], request: state.request })
   }
@@ -123,16 +124,15 @@ pub fn Hob.step(edit self) uses Coils {
   }
 
   // Taking turns never plans more for one slice than the supply can give.
-  claim @slice.sum() <= @limit()
+  claim @turns.slice.sum() <= @limit()
 
   // Each step deals the next slice, which gives no burner more than it asked for.
-  claim @slice_number == old @slice_number +% 1
-  claim @is_slice_dealt(old @slice_number)
-  claim every number, burner in @burners { @slice[number] <= burner.ask() }
+  claim @turns.follows(old @turns, @supply)
+  claim every number, burner in @burners { @turns.slice[number] <= burner.ask() }
 
   // Each pot gets one burst of the watts that it was dealt, unless no burst is that small.
   claim before Coils.drive(burner, _) { not Coils.drive(burner) called }
-  claim every number, burner in @burners { burner.is_driven_at(number, @slice[number]) }
+  claim every number, burner in @burners { burner.is_driven_at(number, @turns.slice[number]) }
 
   // Those bursts are planned for the voltage that was read in this step.
   claim before Coils.drive(_, _) { Coils.read_bus_volts() returned _ }
@@ -145,7 +145,7 @@ pub fn Hob.step(edit self) uses Coils {
   claim every number, burner in @burners {
     report = @report(number)
     has_turn =
-      report.granted == report.requested or slices.place_of(@supply, old @slice_number, number) == 0
+      report.granted == report.requested or slices.place_of(@supply, @turns.number, number) == 0
     if has_turn and report.granted >= burner.regulator.sure_watts() { Coils.drive(number) called }
   }
 
@@ -185,17 +185,8 @@ pub fn Hob.step(edit self) uses Coils {
   claim terminates
 
   @sense()
-  slices.deal(@supply, @peak_watts(), @slice_number, edit @slice)
-  @slice_number +%= 1
+  @turns.deal(@supply, @peak_watts())
   @drive()
-}
-
-// The latest slice is the one with this number, for some peak that lets a round give every grant.
-spec fn Hob.is_slice_dealt(self, number: u64) -> Bool {
-  any peak: Watts {
-    peak >= @supply.level
-      and every burner, watts in @slice { watts == slices.dealt(@supply, peak, number, burner) }
-  }
 }
 
 // If this burner has a pot, its coil was given a burst of these watts, unless none is that small.
@@ -237,8 +228,8 @@ fn Hob.sense(edit self) {
   @supply.ask_all(number => @burners[number].ask())
 }
 
-// How hot a rationed burner runs in its turn. If any of them couldn't take that much, it would lose
-// part of its grant.
+// How hot a rationed burner may run in its turn. If any of them couldn't take that much, it would
+// lose part of its grant.
 fn Hob.peak_watts(self) -> Watts {
   claim result >= @supply.level
   claim every burner in @burners {
@@ -265,14 +256,14 @@ fn Hob.peak_watts(self) -> Watts {
 }
 
 fn Hob.drive(edit self) {
-  proved require every number, watts in @slice { @supply.granted(number) > 0 or watts == 0 }
-  claim every number, burner in @burners { burner.is_driven_at(number, @slice[number]) }
+  proved require every number, watts in @turns.slice { @supply.granted(number) > 0 or watts == 0 }
+  claim every number, burner in @burners { burner.is_driven_at(number, @turns.slice[number]) }
   claim every number, burner in @burners {
     if @supply.granted(number) == 0 { burner.regulator.is_fresh() }
   }
 
   for number, edit burner in @burners {
-    invariant every done in 0..number { @burners[done].is_driven_at(done, @slice[done]) }
+    invariant every done in 0..number { @burners[done].is_driven_at(done, @turns.slice[done]) }
     invariant every later in number..@size() { not Coils.drive(later) called }
     invariant every done in 0..number {
       if @supply.granted(done) == 0 { @burners[done].regulator.is_fresh() }
@@ -283,7 +274,7 @@ fn Hob.drive(edit self) {
     if grant == 0 { burner.regulator.reset() }
 
     :pot(pot) = burner.load else continue
-    burst = burner.regulator.plan(pot, @slice[number], grant) else continue
+    burst = burner.regulator.plan(pot, @turns.slice[number], grant) else continue
     Coils.drive(number, burst)
   }
 }

@@ -44,12 +44,18 @@ fn Rig.record(edit self, seconds: Size) -> List<F64> {
 
 fn mean_of(drawn: [F64]) -> F64 { drawn.sum() / F64(drawn.size) }
 
-// Whether the coils draw these watts, to within 1%, after a fifth of a second. That's only long
-// enough if no more than two pots are taking turns.
+// Whether the coils draw these watts, to within 1%, after a fifth of a second, and again once
+// up to three pots have started to take turns.
 fn Rig.settles_at(edit self, expected: [Int]) -> Bool {
-  _ = @run(100)
-  means = @run(60)
-  every burner, watts in expected { (means[burner] - F64(watts)).abs() <= F64(watts) / 100.0 }
+  for _ in 0..2 {
+    _ = @run(100)
+    means = @run(60)
+    for burner, watts in expected {
+      if (means[burner] - F64(watts)).abs() > F64(watts) / 100.0 { return false }
+    }
+  }
+
+  true
 }
 
 // Whether the coils draw their grants after 100 rounds, to within 1% and these watts.
@@ -188,18 +194,16 @@ test "big pots alternate on a stretched supply, and a simmer isn't disturbed" {
   }
 }
 
-// A pot that takes the whole supply has one burst in a round to learn from, so it rises the
-// slowest.
-test "pots that take turns rise from 80% of their grants, to 97% in 50 rounds and 99% in 100" {
+test "rationed pots rise from 80% of their grants, to 97% in 50 steps and 99% in 100 rounds" {
   pots = each(1, 2, 4, 12)
   cookware = each(iron_pot, steel_pot, iron_griddle)
   var rig = Rig.new(7_000, List.filled(pots, (cookware, Watts(7_000))))
   grant = F64(7_000 / pots)
 
-  for drawn in rig.run(pots) { expect 0.78 < drawn / grant < 0.82 }
-  _ = rig.run(49 * pots)
+  for drawn in rig.run(1) { expect 0.78 < drawn / grant < 0.82 }
+  _ = rig.run(49)
   for drawn in rig.run(pots) { expect 0.97 < drawn / grant < 1.01 }
-  _ = rig.run(49 * pots)
+  _ = rig.run(99 * pots - 50)
   for drawn in rig.run(60 * pots) { expect 0.99 < drawn / grant < 1.01 }
 }
 
@@ -454,9 +458,10 @@ test "each report is the mean of what its own coil drew in the last round" {
   var rig =
     Rig.new(7_000, [(iron_pot, 6_000), (steel_pot, 400), (iron_griddle, 5_000), (iron_pot, 9_000)])
 
-  // A reading comes a step after its burst. The power is still rising, so each round differs.
+  // A reading comes a step after its burst. The power rises, and then turns start, so rounds
+  // differ.
   var first = rig.run(1)
-  for _ in 0..20 {
+  for _ in 0..100 {
     rest = rig.run(2)
     means = List.filled_by(4, burner => (first[burner] + 2.0 * rest[burner]) / 3.0)
     first = rig.run(1)
@@ -515,6 +520,9 @@ type Move = place(Position, ShelfPlace) | request(Position, u16) | set_limit(u16
 test "no order of moves harms a coil or overdraws the supply" (moves: List<Move>) {
   var rig =
     Rig.new(9_000, [(iron_pot, 5_000), (steel_pot, 5_000), (iron_griddle, 800), (spoon, 5_000)])
+
+  // The moves start on a new hob, or once its pots are taking turns.
+  _ = rig.run(each(0, 200))
   for move in moves {
     match move {
       :place(burner, at) => rig.kitchen.place(burner, shelf[at])

@@ -7,9 +7,9 @@ The dal and the chai go on (limit 12000 W)
 
 Rice and roti join them, and the big three take turns (limit 12000 W)
         load      asked  granted   actual  kHz in each slice
-  dal   pot        7000     3500     3494     -  31.8  33.4     -  31.8  33.5
-  rice  pot        6000     3500     3497  36.0  37.6     -  36.0  37.6     -
-  roti  pot        6000     3500     3510  30.1     -  27.5  30.1     -  27.5
+  dal   pot        7000     3500     3494  33.5     -  31.8  33.5     -  31.8
+  rice  pot        6000     3500     3506     -  36.0  37.6     -  36.0  37.6
+  roti  pot        6000     3500     3495  27.5  30.1     -  27.5  30.1     -
   chai  pot        1500     1500     1501  46.3  46.3  46.3  46.3  46.4  46.3
 
 The dal is carried out, and its spoon is left behind (limit 12000 W)
@@ -22,7 +22,7 @@ The dal is carried out, and its spoon is left behind (limit 12000 W)
 The kitchen moves to the generator (limit 5000 W)
         load      asked  granted   actual  kHz in each slice
   dal   no pot     7000        0        0     -     -     -     -     -     -
-  rice  pot        6000     1750     1750  39.2     -  39.1     -  39.1     -
+  rice  pot        6000     1750     1749  39.2     -  39.1     -  39.1     -
   roti  pot        6000     1750     1750     -  32.4     -  32.3     -  32.3
   chai  pot        1500     1500     1501  46.3  46.4  46.3  46.3  46.3  46.3
 
