@@ -34,3 +34,30 @@ test "a turn cools at once, and only gets hotter again in the next spell" {
   for slice in turns.run(mains, 6_000, 157) { expect slice.sorted() == [2_000, 4_000] }
   expect turns.run(mains, 6_000, 2) == [[6_000, 0], [0, 6_000]]
 }
+
+test "a turn that cools as a burner moves down a long queue doesn't favor that burner" {
+  var turns = Turns.new(100), dealt = 0
+  mains = supply_for(List<Watts>.filled(100, 7_000), 7_000)
+  for slice in turns.run(mains, 7_000, 8_000) { dealt += slice[0] }
+  for place in 0..100 { dealt += turns.run(mains, 7_000 / (place + 1), 1)[0][0] }
+  expect dealt == 70 * 8_100
+}
+
+type FewBurners = Int where 2 <= it <= 9
+type Peaks = List<u16> where it.size <= 40
+
+test "however a turn cools, a burner gets exactly its grant from each of its turns to the next" (
+  burners: FewBurners,
+  peaks: Peaks,
+) {
+  mains = supply_for(List<Watts>.filled(burners, 70_000), 100 * burners)
+  var turns = Turns.new(burners)
+  _ = turns.run(mains, 100, 80 * burners)
+
+  spell = List.filled_by(60, at => turns.run(mains, 100 + Int(peaks.get(at) else 0), 1)[0])
+  for slice in spell { expect slice.sum() <= mains.limit }
+  for start in 0..50 {
+    head = (-start).floor_mod(burners)
+    expect spell[start..start + burners].sum(slice => slice[head]) == 100 * burners
+  }
+}
