@@ -20,13 +20,20 @@ pub spec fn place_of(supply: Supply, number: Int, burner: Int) -> Int {
   (number + count_above(supply.level, supply.asks[..burner])) % round_size(supply)
 }
 
+// What the rationed burners share in one slice, which is also what each is granted in a round.
+pub spec fn pool_of(supply: Supply) -> Int { round_size(supply) * supply.level }
+
+// What's left of the pool for this place in the queue and those behind it.
+pub spec fn left_at(supply: Supply, peak: Int, place: Int) -> Int {
+  max(pool_of(supply) - place * peak, 0)
+}
+
 // A burner's watts in the slice with this number, if no turn is hotter than `peak`.
 pub spec fn dealt(supply: Supply, peak: Int, number: Int, burner: Int) -> Int {
   require 0 <= burner < supply.asks.size
 
   if supply.asks[burner] <= supply.level { return supply.asks[burner] }
-  left = round_size(supply) * supply.level - place_of(supply, number, burner) * peak
-  max(min(left, peak), 0)
+  min(left_at(supply, peak, place_of(supply, number, burner)), peak)
 }
 
 // Sets each burner's watts for the slice with this number. Rationed burners queue for the pool, and
@@ -71,6 +78,47 @@ pub fn deal(supply: Supply, peak: Watts, number: u64, edit slice: [Watts]) {
       slice[burner] = Int((pool - i128(place) * peak).clamp(0, peak))
       place = if place + 1 < places { place + 1 } else { 0 }
     }
+  }
+}
+
+// What a rationed burner may still be dealt before it next heads the queue, counting this slice.
+// In slice 0, it's taken to have had its turn at this peak.
+pub spec fn due(supply: Supply, peak: Int, number: Int, burner: Int, owed: Int) -> Int {
+  require 0 <= burner < supply.asks.size
+
+  place = place_of(supply, number, burner)
+  if place == 0 or number == 0 { left_at(supply, peak, place) } else { owed }
+}
+
+// If the peak falls partway through a round, a burner that had a hotter turn would be dealt too
+// much in the rest of it. So this cuts a slice down to what each burner is still `owed`.
+pub fn trim(supply: Supply, peak: Watts, number: u64, edit slice: [Watts], edit owed: [Watts]) {
+  require slice.size == supply.asks.size and owed.size == supply.asks.size
+  claim slice.sum() <= (old slice).sum()
+  claim every burner, ask in supply.asks {
+    if ask > supply.level {
+      most = due(supply, peak, number, burner, (old owed)[burner])
+      slice[burner] == min((old slice)[burner], most) and owed[burner] == most - slice[burner]
+    } else {
+      slice[burner] == (old slice)[burner]
+    }
+  }
+
+  places = round_size(supply)
+  proof pool_fits(supply.level, supply.asks)
+  pool = places * supply.level
+
+  var place = Int(number % u64(places))
+  for burner, ask in supply.asks {
+    invariant place == place_of(supply, number, burner)
+
+    if ask <= supply.level { continue }
+    if place == 0 or number == 0 { owed[burner] = Int(max(pool - i128(place) * peak, 0)) }
+    slice[burner] = min(slice[burner], owed[burner])
+    owed[burner] -= slice[burner]
+
+    proof wraps_once(number + count_above(supply.level, supply.asks[..burner]), 1, places)
+    place = if place + 1 < places { place + 1 } else { 0 }
   }
 }
 
@@ -127,4 +175,10 @@ proof fn wraps_once(number: Int, more: Int, places: Int) {
 
   spec moved = number % places + more
   claim (number + more) % places == if moved < places { moved } else { moved - places }
+}
+
+proof fn pool_fits(level: Watts, asks: [Watts]) {
+  claim count_above(level, asks) * level <= total_up_to(level, asks)
+
+  if asks.size > 0 { pool_fits(level, asks[..asks.size - 1]) }
 }

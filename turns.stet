@@ -21,11 +21,16 @@ pub type Turns {
   pub readonly peak: Watts = 0,   // The watts of a full turn.
   level: Watts = 0,
   is_rationed: List<Bool>,
-} where is_rationed.size == slice.size
+  owed: List<Watts>,  // What each rationed burner has yet to get before its next turn.
+} where is_rationed.size == slice.size and owed.size == slice.size
   claim @peak >= @level
 
 pub fn Turns.new(burners: Size) -> Turns {
-  Turns { slice: List<Watts>.filled(burners, 0), is_rationed: List.filled(burners, false) }
+  Turns {
+    slice: List<Watts>.filled(burners, 0),
+    is_rationed: List.filled(burners, false),
+    owed: List<Watts>.filled(burners, 0),
+  }
 }
 
 // Whether the same burners are rationed as in the latest slice, and to the same watts.
@@ -40,6 +45,7 @@ pub fn Turns.is_steady(self, supply: Supply) -> Bool {
 pub fn Turns.deal(edit self, supply: Supply, max_peak: Watts) {
   require supply.asks.size == @slice.size and max_peak >= supply.level
   claim @follows(old self, supply) and @peak <= max_peak
+  claim @slice.sum() <= supply.limit
 
   if not @is_steady(supply) {
     for burner, ask in supply.asks { @is_rationed[burner] = ask > supply.level }
@@ -55,12 +61,21 @@ pub fn Turns.deal(edit self, supply: Supply, max_peak: Watts) {
   }
 
   slices.deal(supply, @peak, u64(@number), edit @slice)
+  slices.trim(supply, @peak, u64(@number), edit @slice, edit @owed)
 }
 
 // This is the slice after `earlier`. If the grants were steady, the queue has moved by one place.
+// Its head has at least its grant, and a burner that isn't in it has just that.
 pub spec fn Turns.follows(self, earlier: Turns, supply: Supply) -> Bool {
   places = slices.round_size(supply)
   @slice.size == earlier.slice.size == supply.asks.size
     and (not earlier.is_steady(supply) or @number % places == (earlier.number + 1) % places)
-    and every burner, watts in @slice { watts == slices.dealt(supply, @peak, @number, burner) }
+    and every burner, watts in @slice {
+      is_head = slices.place_of(supply, @number, burner) == 0
+      if supply.asks[burner] <= supply.level {
+        watts == supply.asks[burner]
+      } else {
+        watts <= @peak and (not is_head or watts >= supply.level)
+      }
+    }
 }
