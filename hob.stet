@@ -130,6 +130,9 @@ pub fn Hob.step(edit self) uses Coils {
   claim @turns.follows(old @turns, @supply)
   claim every number, burner in @burners { @turns.slice[number] <= burner.ask() }
 
+  // However the grants change, what's dealt keeps up with them (`turns.any_run_is_fair`).
+  claim @turns.is_fair_after(old @turns)
+
   // Each pot gets one burst of the watts that it was dealt, unless no burst is that small.
   claim before Coils.drive(burner, _) { not Coils.drive(burner) called }
   claim every number, burner in @burners { burner.is_driven_at(number, @turns.slice[number]) }

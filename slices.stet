@@ -170,14 +170,14 @@ proof fn part_of_a_round(supply: Supply, peak: Watts, start: u64, burner: Size, 
   }
 }
 
-proof fn wraps_once(number: Int, more: Int, places: Int) {
+pub proof fn wraps_once(number: Int, more: Int, places: Int) {
   require number >= 0 and 0 <= more <= places and places >= 1
 
   spec moved = number % places + more
   claim (number + more) % places == if moved < places { moved } else { moved - places }
 }
 
-proof fn pool_fits(level: Watts, asks: [Watts]) {
+pub proof fn pool_fits(level: Watts, asks: [Watts]) {
   claim count_above(level, asks) * level <= total_up_to(level, asks)
 
   if asks.size > 0 { pool_fits(level, asks[..asks.size - 1]) }

@@ -49,6 +49,16 @@ pub fn Supply.set_limit(edit self, limit: Watts) {
   @level = fair_level(@asks, limit)
 }
 
+// Unlike an assignment, this never allocates.
+pub fn Supply.copy_from(edit self, other: Supply) {
+  require other.asks.size == @asks.size
+  claim identical(self, other)
+
+  for burner, edit ask in @asks { ask = other.asks[burner] }
+  @limit = other.limit
+  @level = other.level
+}
+
 pub fn Supply.granted(self, burner: Size) -> Watts {
   require burner < @asks.size
 
@@ -58,7 +68,7 @@ pub fn Supply.granted(self, burner: Size) -> Watts {
 // Raises the level by an equal share of what's spare, until there's too little left to share. Each
 // pass but the last two satisfies another burner.
 fn fair_level(asks: [Watts], limit: Watts) -> Watts {
-  claim is_fair(result, asks, limit)
+  claim is_fair(result, asks, limit) and result <= limit
 
   var level = 0, spare = Int(limit)
   loop {
