@@ -171,6 +171,38 @@ test "a request that changes in time with the turns starves nobody, though no gr
   for mean in means { expect 0.97 < mean / 3_500.0 < 1.03 }
 }
 
+test "pots alternate within 100 rounds, though a ripple in the mains moves what a turn can be" {
+  var rig = Rig.new(9_000, [(iron_pot, 9_000), (iron_griddle, 9_000), (steel_pot, 9_000)])
+  var means = [0.0; 3]
+  for step in 0..3_300 {
+    rig.kitchen.board.bus_volts = if step % 3 == 0 { 480.0 } else { 615.0 }
+    drawn = rig.run(1)
+    if step < 300 { continue }
+
+    expect drawn.count(watts => watts == 0.0) == 1
+    for burner, watts in drawn { means[burner] += watts / 3_000.0 }
+  }
+
+  for mean in means { expect 0.97 < mean / 3_000.0 < 1.03 }
+}
+
+test "a pot averages its grant though that swings between a few watts and all that it can take" {
+  (cookware, most) = each((iron_pot, 11_000), (steel_pot, 13_000), (iron_griddle, 6_800))
+  least = each(1, 20, 300)
+  period = each(2, 7, 200)
+  var rig = Rig.new(most, [(cookware, most)])
+  _ = rig.run(steps_per_second)
+
+  var granted = 0, drawn = 0.0
+  for step in 0..4 * steps_per_second {
+    rig.hob.set_limit(if step % period == 0 { most } else { least })
+    drawn += rig.run(1)[0]
+    granted += rig.hob.report(0).granted
+  }
+
+  expect 0.97 < drawn / F64(granted) < 1.03
+}
+
 test "a lifted pot loses its power in the next step, and gets it again when it's put back" {
   var rig = Rig.new(8_000, [(iron_pot, 6_000), (steel_pot, 6_000)])
   expect rig.settles_at([4_000, 4_000])
@@ -382,6 +414,29 @@ test "the meter makes up for a capacitor that's 5% under its rating" {
   rig.kitchen.board.nanofarads = 513.0
   _ = rig.run(steps_per_second)
   expect 4_950.0 < rig.run(100)[0] < 5_050.0
+}
+
+// A pot has settled when its sensors go wrong. This is its true power in the next slice, and after
+// a second, as percentages of its grant, to the nearest 5.
+fn percent_drawn(bus_reading: u32, meter_watts: F64?) -> (F64, F64) {
+  var rig = Rig.new(2_000, [(iron_pot, 2_000)])
+  _ = rig.run(steps_per_second)
+  rig.kitchen.board = kitchen.Board {
+    stuck_bus_reading: bus_reading,
+    stuck_meter_watts: meter_watts,
+  }
+
+  drawn = rig.record(1).map(watts => 5.0 * (watts / 100.0).round())
+  (drawn[0], drawn[drawn.size - 1])
+}
+
+test "wrong sensors move the true power as far as the README says" {
+  expect percent_drawn(560, 1_900.0) == (100.0, 110.0)
+  expect percent_drawn(560, 60_000.0) == (25.0, 25.0)
+  expect percent_drawn(0, none) == (100.0, 100.0)
+  expect percent_drawn(374, none) == (225.0, 100.0)
+  expect percent_drawn(1_120, none) == (25.0, 25.0)
+  expect percent_drawn(374, 1_900.0) == (225.0, 250.0)
 }
 
 // From two thirds of the rated voltage to twice it.
