@@ -4,8 +4,8 @@ An induction cooker driver that recognizes pots from a coil's fading ring, stays
 Call `Hob.step` every 2 ms. In integer arithmetic, it:
 1. pings each coil, and measures its resonance and damping to tell whether a suitable pot is on it (ring.stet)
 2. shares the supply fairly among the pots (supply.stet)
-3. has the pots that can't get all they asked for take turns, in slices of one step (slices.stet)
-4. solves for the frequency that gives each pot its watts, and starts a burst that ends by itself (regulator.stet).
+3. has the pots that can't get all they asked for take turns, in slices of one step (slices.stet), once their grants are steady (turns.stet)
+4. solves for the frequency that gives each pot its watts at the bus voltage that it has just read, and starts a burst that ends by itself (regulator.stet).
 
 ## Using it
 Add this folder to your project with `stet add DIR langar/hob`.
@@ -35,7 +35,7 @@ fn main() {
 }
 ```
 
-`Kitchen` simulates the coils. For others, implement the three operations of `Coils` (coils.stet), and give `Hob.new` your inverter's `Rating`. All of a step's pings have to fit in 200 µs, so real coils would have to be pinged together.
+`Kitchen` simulates the coils. For others, implement the four operations of `Coils` (coils.stet), and give `Hob.new` your inverter's `Rating`. All of a step's pings have to fit in 200 µs, so real coils would have to be pinged together.
 
 demo/ follows a morning in the kitchen, and prints [this](demo/output.txt):
 
@@ -58,15 +58,18 @@ These proofs stop at the measurement. That the right half cycles are found, and 
 - A burner with a pot that asks for no more than an equal share is granted it in full.
 - No burner is granted or dealt more than it asked for, or anything without a pot.
 - If a pot is granted less than it asked for, no other is granted more, and less than a watt for each burner is left over.
-- Each step deals the next slice. While the grants and the requests stay the same, every burner has a turn of at least its grant in each round. That leaves out the round in which the count of slices wraps, after a billion years.
-- If the watts of a full turn stay the same too, a round deals each burner exactly its grant, on average. Where the weakest pot sets those watts, noise moves them a little, and the average is only tested.
+- Each step deals the next slice. While the same burners go short, with the same grant, every burner has a turn of at least its grant in each round.
+- Over any run of steps, whatever changes in it and in whatever rhythm, each burner is dealt within 1.25% of all that it was granted, give or take two slices of the limit that held before the run.
+- The watts of a full turn are set once in 80 rounds. Until those or the grants next change, any round deals each burner exactly its grant, on average.
 
 **Heating** (hob.stet and regulator.stet)
 - A pot's burst gives at most 1% more than it was dealt. It gives at most 1% and a microsecond's worth less, unless it's already the hottest that keeps 10% above resonance.
-- A pot that's dealt any watts gets a burst, unless even a microsecond at 100 kHz would give 99% of them or more. On the default rating, one that's granted 120 W or more is always driven in its turn.
-- The inverter's strength is learned from the meter, and stays between half and four times what the `Rating` that you gave implies. A burner that's granted nothing in a step forgets all that it learned.
+- A pot that's dealt any watts gets a burst, unless even a microsecond at 100 kHz would give 99% of them or more. On the default rating, one that's granted 120 W or more is always driven in its turn. On a bus that reads above its rating, that takes up to 480 W.
+- A step reads the bus once, before any burst, and plans every burst for that voltage. A reading under two thirds of the rated voltage counts as the rated voltage, and one over twice it as twice.
+- Whatever a meter has read, a burst gives at most a tenth more than it was dealt, judged only by the `Rating` that you gave and that voltage. Rounding may add 1% and a milliwatt.
+- The inverter's strength is corrected by the meter, to at most four times what the rating implies at that voltage or the rated one, whichever is higher. A burner that's granted nothing in a step forgets all that it learned.
 
-These watts are by the circuit's equation, for the pot that was measured and the strength that was learned. That they match the true power is only tested.
+These watts are by the circuit's equation, for the pot that was measured and, except for that tenth, the strength that was learned. That they match the true power is only tested.
 
 **Settings and reports** (hob.stet and meter.stet)
 - A new hob has every burner off. A request leaves the limit and the other requests alone, a new limit leaves the requests alone, and a step changes neither.
@@ -77,18 +80,26 @@ These are tested against the simulation, and never on real hardware:
 - **Telling a pot from a spoon,** an aluminum pot or a bare coil. None of those is taken for a pot with noise, an offset or the wrong gain in the converter, or if its ring is cut short. A pot is still found through 16 counts of noise, or at 50% to 130% of the gain. Catching a lifted pot in the next step rests on this. The gain has to be steady during a ring, since a drop of a fifth can pass for a pot's damping, and give a spoon or an aluminum pot a burst.
 - **Where the line falls.** With the usual noise, a true Q of 10.2 is no pot. A Q of 9.7 is a pot from 12 to 40 kHz, and a Q of 9 is up to 90 kHz. The lines that make a ring `unreadable` are tested on each side too.
 - **The measurement.** For the three simulated pots it's within 1% of the true resonance, and for a Q of 1.5 to 9 at 13 to 88 kHz it's within 2%. Heavily damped pots are the hardest, and are under 5% low with an offset, the wrong gain and 16 counts of noise. For generated cookware and a worse converter, no case has been found that uses up the 10% margin.
-- **True power.** On the rated bus, the three simulated pots start at about 80% of their grants, and reach 97% in 50 rounds, if they can take that much. After 100 rounds they average within 1%, even on a bus of 480 to 615 V. A tiny grant may be a further 0.2 W off. A round is longer when pots take turns, so they rise more slowly:
+- **True power.** The three simulated pots start at about 80% of their grants, and reach 97% in 50 steps, if they can take that much. After 100 rounds they average within 1%, on a bus of 480 to 615 V, and an iron pot does at 400 V too. A tiny grant may be a further 0.2 W off. A pot that resonates much higher has coarser steps at low power, and may settle further under its grant.
+- **The mains.** With a true reading, any change between 374 and 1,120 V is allowed for in the same step, in a turn and in what it leaves over.
+- **Learning.** A surge that the bus reading misses, and that adds 15% to 100% to the power, is corrected after one burst of at least half the grant. Nothing is learned from a smaller one, from a dead meter, or from a burst in which the pot was swapped. A meter that's up to 10 W off moves the power that a pot settles at by at most twice as much.
+- **Grants that keep changing.** Pots truly draw within 3% of their grants while a neighbor, the requests, the limit or the mains change, at random or in a rhythm. They're alternating again by the time that the grants have been steady for 100 rounds.
 
-  | Pots taking turns | At 97% | Within 1% |
-  |-|-|-|
-  | none | 0.1 s | 0.2 s |
-  | 4 | 0.4 s | 0.8 s |
-  | 12 | 1.2 s | 2.4 s |
-
-  A pot that resonates much higher has coarser steps at low power, and may settle further under its grant.
-- **Learning.** A surge that adds 15% to 100% to the power is corrected after one burst of at least half the grant. Nothing is learned from a smaller one, from a dead meter, or from a burst in which the pot was swapped. A meter that's up to 10 W off moves the power that a pot settles at by at most twice as much.
-- **Grants that keep changing.** Beside a pan that comes and goes at random, pots average within 3% of their grants. Changes that repeat in time with the turns aren't evened out (NOTES.md).
-
-The limit is on granted watts, so leave some room below the breaker's rating. With the three simulated pots and the usual noise, one slice's true draw can be up to 3% over, and a poorer converter, a surge or a wrong meter add to that. A stuck meter can double a burner's draw.
+The limit is on granted watts, so leave some room below the breaker's rating. With the three simulated pots and the usual noise, one slice's true draw can be up to 3% over, and a poorer converter or a wrong sensor add to that.
 
 The demo's build checks that a step doesn't allocate. A burner's number, and the range of any watts or rating that you pass, are checked at run time.
+
+## When a sensor is wrong
+This is how far the true power can move from the grant, on a bus that's really at its rating, before that 3%. The meter's tenth is proved by the circuit's equation, and the rest is tested.
+
+| What's wrong | The true power |
+|-|-|
+| The meter reads low, or sticks | Up to a tenth more |
+| The meter is dead | Stays as it was, which is 80% if it was dead from the start |
+| The meter reads high | Down to a quarter |
+| The bus reads under two thirds of its rating | Unchanged, since that isn't believed |
+| The bus reads low, but is believed | Up to 2.25 times, each time that the reading falls, until the meter corrects it |
+| The bus reads high | Down to a quarter, or a fifth if the burner started so. The meter makes up a tenth at most |
+| Both read low | **Up to 2.5 times, for as long as they do,** and the report doesn't show it |
+
+The meter corrects an excess of over an eighth after one burst of at least half the grant, and a smaller one over some tens of bursts. With both sensors wrong nothing does, and a burner can draw 1.1 × (true volts / believed volts)² times its grant, so a real surge adds to the last row.
