@@ -14,7 +14,7 @@
    - A burner starts at about 80%, and does so again after any step in which it's granted nothing.
    - Bursts are rounded down to whole microseconds.
    - A sensor is wrong, the bus is under two thirds of its rating or over twice it, or the inverter is so weak that a tenth more power doesn't make up for it.
-7. Whatever a meter reads, it never raises a burst's power by more than a tenth, over what the rating calls for at the voltage that was read.
+7. Whatever a meter reads, it never raises a burst's power by more than a tenth, over what the rating calls for at the voltage that's believed.
 8. Each step's bursts are planned for the bus voltage read in that step. So if that's true, a rise in the mains is allowed for at once, whatever the slice's size.
 9. While the grants are steady, every pot has a turn of at least its grant in each round.
 

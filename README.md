@@ -60,7 +60,7 @@ These proofs stop at the measurement. That the right half cycles are found, and 
 - If a pot is granted less than it asked for, no other is granted more, and less than a watt for each burner is left over.
 - Each step deals the next slice. While the same burners go short, with the same grant, every burner has a turn of at least its grant in each round.
 - Over any run of steps, whatever changes in it and in whatever rhythm, each burner is dealt within 1.25% of all that it was granted, give or take two slices of the limit that held before the run.
-- The watts of a full turn are set once in 80 rounds. Until those or the grants next change, any round deals each burner exactly its grant, on average.
+- The watts of a full turn are set once in 80 rounds. Until those change, or the pots that go short or their grant do, any round deals each burner exactly its grant, on average.
 
 **Heating** (hob.stet and regulator.stet)
 - A pot's burst gives at most 1% more than it was dealt. It gives at most 1% and a microsecond's worth less, unless it's already the hottest that keeps 10% above resonance.

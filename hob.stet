@@ -211,6 +211,9 @@ fn Hob.sense(edit self) {
   bus_volts = Coils.read_bus_volts()
   for number in 0..@size() {
     invariant every at, burner in @burners { burner.request == (old @burners)[at].request }
+
+    // This one only makes the step's proof quicker.
+    invariant every done in 0..number { @burners[done].regulator.is_set_for(bus_volts) }
     invariant every done in 0..number {
       last Coils.ping(done) returned heard and ring.recognize(heard) == @burners[done].load
     }

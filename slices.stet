@@ -170,7 +170,7 @@ proof fn part_of_a_round(supply: Supply, peak: Watts, start: u64, burner: Size, 
   }
 }
 
-pub proof fn wraps_once(number: Int, more: Int, places: Int) {
+proof fn wraps_once(number: Int, more: Int, places: Int) {
   require number >= 0 and 0 <= more <= places and places >= 1
 
   spec moved = number % places + more

@@ -90,13 +90,8 @@ pub fn Turns.deal(edit self, supply: Supply, max_peak: Watts) {
   @supply.copy_from(supply)
 
   @first_peak = proof_only(if @number == 0 { @peak } else { @first_peak })
-  prove if (old self).is_steady(supply) { has_same_queue(old @supply, supply) } by {
-    steady_keeps_the_queue(old self, supply)
-  }
-
-  prove every burner in 0..@slice.size { moves_one_place(supply, old @number, burner) } by {
-    queue_moves(supply, old @number, burner)
-  }
+  proof steady_keeps_the_queue(old self, supply)
+  proof queue_moves_one_place(supply, old @number)
 }
 
 // This is the slice after `earlier`. If the grants were steady, the queue has moved by one place.

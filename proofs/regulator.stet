@@ -62,6 +62,8 @@ proof fn ideal_is_near(regulator: Regulator, pot: Pot, hertz: Hertz, micros: Int
   spec product = hertz * pot.resonance
   spec exact = one * (hertz * hertz - pot.resonance * pot.resonance)
   spec exact_top = regulator.strength() * pot.resonance * pot.damping * one
+
+  // A near detuning gives a near impedance, and so a near quotient.
   detuning_is_near(pot, hertz)
   squares_are_near(pot.damping, detuning(pot, hertz), product, exact)
   quotient_is_near(
@@ -72,7 +74,6 @@ proof fn ideal_is_near(regulator: Regulator, pot: Pot, hertz: Hertz, micros: Int
   )
   prove (6 * pot.damping - one) * (6 * pot.damping - one) >= 0
   spec whole = regulator.strength() * pot.resonance / 1_000_000
-  mul_monotonic(1_000_000 * whole, regulator.strength() * pot.resonance, pot.damping)
   mul_monotonic(regulator.strength() * pot.resonance, 1_000_000 * (whole + 1), pot.damping)
   mul_monotonic(1_000_000 * top, exact_top, micros)
 }
@@ -197,6 +198,4 @@ proof fn meter_adds_a_tenth(regulator: Regulator, pot: Pot, burst: Burst, watts:
 proof fn quotient_is_within_a_tenth(rated: Int, learned: Int, top: Int, bottom: Int) {
   require 0 <= 10 * rated <= 11 * learned and top >= 0 and bottom > 0
   claim 10 * (rated * top / bottom) < 11 * (learned * top / bottom + 1)
-
-  mul_monotonic(10 * rated, 11 * learned, top)
 }
