@@ -4,6 +4,7 @@
 pub module
 
 pub const step_micros = 2_000
+pub const steps_per_second = 1_000_000 / step_micros
 
 // The rest of the step is kept for the ping.
 pub const max_burst_micros = 1_800

@@ -13,6 +13,7 @@ import ./coils { Coils, Rating }
 import ./meter { Meter }
 import ./regulator { Regulator }
 import ./ring
+import ./setting { Setting }
 import ./slices
 import ./supply { Supply }
 import ./turns { Turns }
@@ -24,31 +25,46 @@ pub type Resonance = ring.Resonance
 pub type Watts = supply.Watts
 pub type Load = ring.Load
 pub type Pot = ring.Pot
+pub type AwaySeconds = setting.AwaySeconds
+pub type Status = setting.Status
 
-type Burner { request: Watts = 0, load: Load = :no_pot, regulator: Regulator, meter: Meter }
+type Burner { setting: Setting, load: Load = :no_pot, regulator: Regulator, meter: Meter }
 
 // What a burner wants from the supply. Without a pot it wants nothing, but keeps its request.
 fn Burner.ask(self) -> Watts {
-  if @load is :pot(_) { @request } else { 0 }
+  if @load is :pot(_) { @setting.request() } else { 0 }
 }
 
-pub type Hob { burners: List<Burner>, supply: Supply, turns: Turns }
+pub type Hob { burners: List<Burner>, supply: Supply, turns: Turns, away_seconds: AwaySeconds }
   where supply.asks.size == burners.size and turns.slice.size == burners.size
   claim every number, burner in @burners { @supply.asks[number] == burner.ask() }
 
-// A hob whose burners are all off.
-pub fn Hob.new(burners: Size, limit: Watts, rating: Rating = Rating {}) -> Hob {
+// A hob whose burners are all off. One that's left on for `away_seconds` with no pot switches off.
+pub fn Hob.new(
+  burners: Size,
+  limit: Watts,
+  rating: Rating = Rating {},
+  away_seconds: AwaySeconds = 120,
+) -> Hob {
   claim result.size() == burners and result.limit() == limit
   claim every burner in 0..burners {
-    result.report(burner) == Report { load: :no_pot, requested: 0, granted: 0, actual: 0 }
+    result.report(burner)
+      == Report { load: :no_pot, requested: 0, granted: 0, actual: 0, status: :off }
   }
 
   claim every burner in result.burners { burner.regulator.rating == rating }
 
+  idle = Burner {
+    setting: Setting.by_hand(0),
+    regulator: Regulator.new(rating),
+    meter: Meter.new(),
+  }
+
   Hob {
-    burners: List.filled(burners, Burner { regulator: Regulator.new(rating), meter: Meter.new() }),
+    burners: List.filled(burners, idle),
     supply: Supply.new(burners, limit),
     turns: Turns.new(burners),
+    away_seconds,
   }
 }
 
@@ -82,10 +98,10 @@ pub fn Hob.request(edit self, burner: Size, watts: Watts) {
   claim @size() == (old self).size() and @limit() == (old self).limit()
   claim identical(@turns, old @turns)
   claim every number, state in @burners {
-    identical(state, Burner { ..(old @burners)[number], request: state.request })
+    identical(state, Burner { ..(old @burners)[number], setting: state.setting })
   }
 
-  @burners[burner].request = watts
+  @burners[burner].setting = Setting.by_hand(watts)
   @supply.ask(burner, @burners[burner].ask())
 }
 
@@ -94,6 +110,7 @@ pub data Report {
   requested: Watts,
   granted: Watts,
   actual: Watts,  // What was metered, as a mean over the last round of slices.
+  status: Status,
 }
 
 pub fn Hob.report(self, burner: Size) -> Report {
@@ -102,9 +119,10 @@ pub fn Hob.report(self, burner: Size) -> Report {
   state = @burners[burner]
   Report {
     load: state.load,
-    requested: state.request,
+    requested: state.setting.request(),
     granted: @supply.granted(burner),
     actual: state.meter.watts,
+    status: state.setting.status(),
   }
 }
 
@@ -169,14 +187,15 @@ pub fn Hob.step(edit self) uses Coils {
       and @report(number).actual == burner.meter.watts
   }
 
-  // Every coil is pinged, and the settings are left alone.
+  // Every coil is pinged, and the settings are left alone, unless a burner is abandoned.
   claim @size() == (old self).size() and @limit() == (old self).limit()
   claim every burner in 0..@size() {
     last Coils.ping(burner) returned heard and @report(burner).load == ring.recognize(heard)
   }
 
   claim every burner in 0..@size() {
-    @report(burner).requested == (old self).report(burner).requested
+    @report(burner).requested
+      == if @report(burner).status is :abandoned { 0 } else { (old self).report(burner).requested }
   }
 
   claim every number, burner in @burners {
@@ -210,8 +229,6 @@ fn Hob.sense(edit self) {
   round_size = slices.round_size(@supply)
   bus_volts = Coils.read_bus_volts()
   for number in 0..@size() {
-    invariant every at, burner in @burners { burner.request == (old @burners)[at].request }
-
     // This one only makes the step's proof quicker.
     invariant every done in 0..number { @burners[done].regulator.is_set_for(bus_volts) }
     invariant every done in 0..number {
@@ -229,6 +246,7 @@ fn Hob.sense(edit self) {
     burner.load = ring.recognize(Coils.ping(number))
     if burner.load is :pot(pot) { burner.regulator.learn(pot, milliwatts) }
     burner.regulator.set_bus_volts(bus_volts)
+    burner.setting.begin_step(burner.load is :pot(_), @away_seconds)
   }
 
   @supply.ask_all(number => @burners[number].ask())
@@ -239,22 +257,22 @@ fn Hob.sense(edit self) {
 fn Hob.peak_watts(self) -> Watts {
   claim result >= @supply.level
   claim every burner in @burners {
-    if burner.load is :pot(pot) and burner.request > @supply.level {
-      result <= burner.request and result <= max(burner.regulator.max_watts(pot), @supply.level)
+    if burner.load is :pot(pot) and burner.ask() > @supply.level {
+      result <= burner.ask() and result <= max(burner.regulator.max_watts(pot), @supply.level)
     }
   }
 
   // It's no cooler than it has to be, or the pots wouldn't take turns at all.
   claim result >= @limit() or any burner in @burners {
     burner.load is :pot(pot)
-      and burner.request > @supply.level
-      and result >= min(burner.request, burner.regulator.max_watts(pot))
+      and burner.ask() > @supply.level
+      and result >= min(burner.ask(), burner.regulator.max_watts(pot))
   }
 
   var peak = @limit()
   for burner in @burners {
-    if burner.load is :pot(pot) and burner.request > @supply.level {
-      peak = min(peak, min(burner.request, burner.regulator.max_watts(pot)))
+    if burner.load is :pot(pot) and burner.ask() > @supply.level {
+      peak = min(peak, min(burner.ask(), burner.regulator.max_watts(pot)))
     }
   }
 

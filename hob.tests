@@ -633,3 +633,70 @@ test "pots average within 3% of their grants, whatever changes around them in wh
 
   for burner in 0..3 { expect 0.97 < drawn[burner] / granted[burner] < 1.03 }
 }
+
+// Runs some steps, in each of which burner 0 has this status, and no request, grant or burst.
+fn Rig.stays_off(edit self, steps: Int, status: Status) {
+  for _ in 0..steps {
+    _ = @run(1)
+    expect @hob.report(0) is Report { requested: 0, granted: 0, .. }
+    expect @hob.report(0).status == status and @kitchen.burst(0) is none
+  }
+}
+
+// One iron pot on 6,000 W, on a burner that's off.
+fn Rig.with_away_time(away_seconds: AwaySeconds) -> Rig {
+  var rig = Rig { hob: Hob.new(1, 6_000, away_seconds: away_seconds), kitchen: Kitchen.new(1) }
+  rig.kitchen.place(0, iron_pot)
+  rig
+}
+
+test "a burner is abandoned after two minutes without a pot, and stays cold until a new request" {
+  var rig = Rig.new(6_000, [(iron_pot, 5_000), (bare_coil, 0)])
+  for step in 1..=60_499 {
+    _ = rig.run(1)
+    expect rig.hob.report(0) is Report { status: :by_hand, requested: 5_000, .. }
+    expect rig.hob.report(1).status == :off
+    if step == 500 { rig.kitchen.place(0, bare_coil) }
+  }
+
+  rig.stays_off(1, :abandoned)
+  rig.kitchen.place(0, steel_pot)
+  rig.stays_off(500, :abandoned)
+  rig.hob.set_limit(7_000)
+  rig.stays_off(500, :abandoned)
+
+  rig.hob.request(0, 3_000)
+  expect 2_340.0 < rig.run(1)[0] < 2_460.0
+  expect rig.hob.report(0).status == :by_hand and rig.hob.report(1).status == :off
+}
+
+test "a spoon, an unsuitable pot and an unreadable ring all count toward the away time" {
+  var rig = Rig.with_away_time(1)
+  rig.hob.request(0, 5_000)
+  rig.kitchen.place(0, each(spoon, aluminum_pot, kitchen.Cookware { ..iron_pot, ohms: 1_000.0 }))
+  _ = rig.run(499)
+  expect rig.hob.report(0).status == :by_hand
+  rig.stays_off(600, :abandoned)
+
+  rig.hob.request(0, 0)
+  rig.stays_off(600, :off)
+}
+
+test "one step with a pot, or the same request, starts the away time again, and a limit doesn't" {
+  var rig = Rig.with_away_time(1)
+  rig.hob.request(0, 5_000)
+  rig.kitchen.place(0, bare_coil)
+  _ = rig.run(499)
+  if each(true, false) {
+    rig.hob.request(0, 5_000)
+  } else {
+    rig.kitchen.place(0, iron_pot)
+    expect rig.run(1)[0] > 3_900.0
+    rig.kitchen.place(0, bare_coil)
+  }
+
+  _ = rig.run(499)
+  rig.hob.set_limit(5_000)
+  expect rig.hob.report(0).status == :by_hand
+  rig.stays_off(1, :abandoned)
+}

@@ -1,0 +1,56 @@
+// What a burner has been told to do, and how that runs out as steps pass.
+
+must not panic
+
+import ./coils { steps_per_second }
+import ./supply { Watts }
+
+const max_away_seconds = 3_600
+
+// How long a burner stays on without a pot.
+pub type AwaySeconds = Int where 1 <= it <= max_away_seconds
+
+type StepsAway = Int where 0 <= it < max_away_seconds * steps_per_second
+
+pub type Status =
+  | off
+  | by_hand
+  | abandoned  // It switched itself off, because its pot stayed away.
+
+type Mode = by_hand(Watts) | abandoned
+
+pub type Setting {
+  mode: Mode,
+  // The latest steps in a row that found it on, with no pot.
+  pub readonly steps_away: StepsAway = 0,
+}
+
+pub fn Setting.by_hand(watts: Watts) -> Setting { Setting { mode: :by_hand(watts) } }
+
+pub fn Setting.request(self) -> Watts {
+  match @mode {
+    :by_hand(watts) => watts
+    :abandoned => 0
+  }
+}
+
+pub fn Setting.status(self) -> Status {
+  match @mode {
+    :by_hand(0) => :off
+    :by_hand(_) => :by_hand
+    :abandoned => :abandoned
+  }
+}
+
+fn Setting.is_on(self) -> Bool { @request() > 0 }
+
+// Settles this step's request, so it comes before the supply is shared out.
+pub fn Setting.begin_step(edit self, has_pot: Bool, away_seconds: AwaySeconds) {
+  if has_pot or not @is_on() {
+    @steps_away = 0
+  } else if @steps_away + 1 < away_seconds * steps_per_second {
+    @steps_away += 1
+  } else {
+    self = Setting { mode: :abandoned }
+  }
+}
