@@ -11,6 +11,7 @@ must only panic explicitly
 
 import ./coils { Coils, Rating }
 import ./meter { Meter }
+import ./plan { Plan }
 import ./regulator { Regulator }
 import ./ring
 import ./setting { Setting }
@@ -27,6 +28,10 @@ pub type Load = ring.Load
 pub type Pot = ring.Pot
 pub type AwaySeconds = setting.AwaySeconds
 pub type Status = setting.Status
+pub type Stage = plan.Stage
+pub type StageKind = plan.StageKind
+pub type Progress = plan.Progress
+pub type Refusal = plan.Refusal
 
 type Burner { setting: Setting, load: Load = :no_pot, regulator: Regulator, meter: Meter }
 
@@ -86,7 +91,8 @@ pub fn Hob.set_limit(edit self, limit: Watts) {
   @supply.set_limit(limit)
 }
 
-// Sets the power that a burner should give whenever it has a pot. Zero turns it off.
+// Sets the power that a burner should give whenever it has a pot, and ends any plan. Zero turns it
+// off.
 pub fn Hob.request(edit self, burner: Size, watts: Watts) {
   require burner < @size()
   claim every other in 0..@size() {
@@ -101,7 +107,20 @@ pub fn Hob.request(edit self, burner: Size, watts: Watts) {
     identical(state, Burner { ..(old @burners)[number], setting: state.setting })
   }
 
-  @burners[burner].setting = Setting.by_hand(watts)
+  @set(burner, Setting.by_hand(watts))
+}
+
+// Replaces a burner's request or plan with these stages. It switches itself off after the last.
+pub fn Hob.follow(edit self, burner: Size, stages: [Stage]) fails Refusal {
+  require burner < @size()
+
+  @set(burner, Setting.following(Plan.new(stages)))
+}
+
+fn Hob.set(edit self, burner: Size, setting: Setting) {
+  require burner < @size()
+
+  @burners[burner].setting = setting
   @supply.ask(burner, @burners[burner].ask())
 }
 
@@ -117,12 +136,13 @@ pub fn Hob.report(self, burner: Size) -> Report {
   require burner < @size()
 
   state = @burners[burner]
+  granted = @supply.granted(burner)
   Report {
     load: state.load,
     requested: state.setting.request(),
-    granted: @supply.granted(burner),
+    granted,
     actual: state.meter.watts,
-    status: state.setting.status(),
+    status: state.setting.status(granted),
   }
 }
 
@@ -138,7 +158,12 @@ pub fn Hob.step(edit self) uses Coils {
 
   // A burner that's switched off stays cold.
   claim before Coils.drive(burner, _) {
-    burner < (old self).size() and (old self).report(burner).requested > 0
+    burner < (old self).size() and (old self).report(burner).status is :by_hand | :following(_)
+  }
+
+  // So does one that rests, or that switches itself off in this step.
+  claim every burner in 0..@size() {
+    if @report(burner).requested == 0 { Coils.drive(burner) never called }
   }
 
   // Taking turns never plans more for one slice than the supply can give.
@@ -187,15 +212,16 @@ pub fn Hob.step(edit self) uses Coils {
       and @report(number).actual == burner.meter.watts
   }
 
-  // Every coil is pinged, and the settings are left alone, unless a burner is abandoned.
+  // Every coil is pinged, and the settings are left alone, unless they run out.
   claim @size() == (old self).size() and @limit() == (old self).limit()
   claim every burner in 0..@size() {
     last Coils.ping(burner) returned heard and @report(burner).load == ring.recognize(heard)
   }
 
   claim every burner in 0..@size() {
-    @report(burner).requested
-      == if @report(burner).status is :abandoned { 0 } else { (old self).report(burner).requested }
+    if @report(burner).status is :off | :by_hand {
+      @report(burner).requested == (old self).report(burner).requested
+    }
   }
 
   claim every number, burner in @burners {
@@ -298,6 +324,7 @@ fn Hob.drive(edit self) {
     if grant == 0 { burner.regulator.reset() }
 
     :pot(pot) = burner.load else continue
+    burner.setting.count_step(grant)
     burst = burner.regulator.plan(pot, @turns.slice[number], grant) else continue
     Coils.drive(number, burst)
   }

@@ -700,3 +700,163 @@ test "one step with a pot, or the same request, starts the away time again, and 
   expect rig.hob.report(0).status == :by_hand
   rig.stays_off(1, :abandoned)
 }
+
+fn timed(watts: Int, seconds: Int) -> Stage { Stage { kind: :timed, watts, seconds } }
+
+fn heat(watts: Int, seconds: Int) -> Stage { Stage { kind: :heat, watts, seconds } }
+
+fn Rig.shows(self, stage: Size, seconds_left: Size) -> Bool {
+  @hob.report(0).status == :following(Progress { stage, seconds_left })
+}
+
+// Runs some steps, each of which has these grants.
+fn Rig.grants_for(edit self, steps: Int, grants: [Int]) {
+  for _ in 0..steps {
+    _ = @run(1)
+    for burner, grant in grants {
+      expect @hob.report(burner).granted == grant
+      if grant == 0 { expect @kitchen.burst(burner) is none }
+    }
+  }
+}
+
+fn Rig.boil_rest_and_simmer() -> Rig {
+  var rig = Rig.new(6_000, [(iron_pot, 0)])
+  rig.hob.follow(0, [timed(6_000, 2), timed(0, 1), timed(1_500, 3)])
+  rig
+}
+
+test "a pot boils, rests and simmers, and then stays cold" {
+  var rig = Rig.boil_rest_and_simmer()
+  for (steps, seconds_left) in [(499, 2), (1, 1), (499, 1), (1, 0)] {
+    rig.grants_for(steps, [6_000])
+    expect rig.shows(1, seconds_left) and rig.kitchen.burst(0) is not none
+  }
+
+  rig.grants_for(1, [0])
+  expect rig.shows(stage: 2, seconds_left: 1)
+  rig.grants_for(499, [0])
+  rig.grants_for(1, [1_500])
+  expect 1_170.0 < rig.kitchen.watts(0) < 1_230.0
+  rig.grants_for(1_499, [1_500])
+
+  for cookware in [iron_pot, bare_coil, iron_pot] {
+    rig.kitchen.place(0, cookware)
+    rig.stays_off(100, :finished)
+  }
+}
+
+test "on half its watts a heat stage takes twice as long, and a timed one doesn't" {
+  (stage, steps, seconds_left) = each((heat(6_000, 2), 2_000, 3), (timed(6_000, 2), 1_000, 1))
+  var rig = Rig.new(6_000, [(iron_pot, 0), (iron_pot, 6_000)])
+  rig.hob.follow(0, [stage])
+  rig.grants_for(500, [3_000, 3_000])
+  expect rig.shows(1, seconds_left)
+  rig.grants_for(steps - 500, [3_000, 3_000])
+  rig.grants_for(1, [0, 6_000])
+  expect rig.hob.report(0).status == :finished
+}
+
+test "heat stages go by their grants, and not by the meter" {
+  var rig = Rig.new(3_000, [(iron_pot, 0)])
+  rig.kitchen.board.is_meter_working = each(true, false)
+  rig.hob.follow(0, [heat(5_000, 1), heat(1_000, 1)])
+  rig.grants_for(834, [3_000])
+  rig.grants_for(500, [1_000])
+  rig.stays_off(1, :finished)
+}
+
+test "a heat stage waits out a power cut, and tells its seconds at the present grant" {
+  var rig = Rig.new(6_000, [(iron_pot, 0)])
+  rig.hob.follow(0, [heat(4_000, 2)])
+  rig.grants_for(500, [4_000])
+  rig.hob.set_limit(0)
+  rig.grants_for(500, [0])
+  expect rig.shows(stage: 1, seconds_left: 1)
+  rig.grants_for(500, [0])
+
+  rig.hob.set_limit(1_000)
+  rig.grants_for(1, [1_000])
+  expect rig.shows(stage: 1, seconds_left: 4)
+  rig.grants_for(1_999, [1_000])
+  rig.stays_off(1, :finished)
+}
+
+test "a plan goes on if its pot is back within the away time, and is dropped a step later" {
+  var rig = Rig.with_away_time(2)
+  rig.hob.follow(0, [timed(5_000, 2)])
+  rig.grants_for(400, [5_000])
+  rig.kitchen.place(0, each(bare_coil, spoon))
+  rig.grants_for(999, [0])
+
+  is_late = each(true, false)
+  if is_late { rig.stays_off(1, :abandoned) }
+  rig.kitchen.place(0, iron_pot)
+  if is_late {
+    rig.stays_off(1_000, :abandoned)
+  } else {
+    for _ in 1_400..=1_999 { expect rig.run(1)[0] > 3_900.0 }
+    rig.stays_off(1, :finished)
+  }
+}
+
+test "a stage's watts are shared as any request is, and a rest takes no share" {
+  var rig = Rig.new(6_000, [(iron_pot, 0), (iron_pot, 3_000), (iron_pot, 6_000)])
+  rig.hob.follow(0, [timed(0, 1), timed(2_000, 1)])
+  rig.grants_for(500, [0, 3_000, 3_000])
+  rig.grants_for(500, [2_000, 2_000, 2_000])
+  rig.grants_for(500, [0, 3_000, 3_000])
+}
+
+test "a plan that's refused leaves the old one going" {
+  var rig = Rig.boil_rest_and_simmer()
+  rig.grants_for(300, [6_000])
+  expect rig.hob.follow(0, []) fails :no_stages
+  expect rig.hob.follow(0, List.filled(9, timed(100, 1))) fails :too_many_stages
+  expect rig.hob.follow(0, [timed(100, 0)]) fails :seconds_out_of_range(1)
+  expect rig.hob.follow(0, [timed(100, 86_401)]) fails :seconds_out_of_range(1)
+  expect rig.hob.follow(0, [timed(100, 1), heat(0, 1)]) fails :heat_without_watts(2)
+
+  rig.grants_for(700, [6_000])
+  rig.grants_for(500, [0])
+  rig.grants_for(1_500, [1_500])
+  rig.stays_off(1, :finished)
+}
+
+test "a request by hand ends a plan, even if it's for 0 W" {
+  (watts, status) = each((2_000, Status.by_hand), (0, Status.off))
+  var rig = Rig.boil_rest_and_simmer()
+  rig.grants_for(300, [6_000])
+  rig.hob.request(0, watts)
+  rig.grants_for(4_700, [watts])
+  expect rig.hob.report(0).status == status
+}
+
+test "a new plan takes over at once, from its first stage, even between stages or after the last" {
+  var rig = Rig.boil_rest_and_simmer()
+  _ = rig.run(each(0, 1_000, 1_200, 3_000, 3_001))
+  rig.hob.follow(0, [timed(700, 1)])
+  expect rig.shows(stage: 1, seconds_left: 1) and rig.hob.report(0).requested == 700
+  rig.grants_for(500, [700])
+  rig.stays_off(1, :finished)
+}
+
+test "a pot that's lifted after a stage's last step leaves the burner finished, or in the next stage" {
+  has_rest = each(true, false)
+  var rig = Rig.with_away_time(2)
+  rig.hob.follow(0, [timed(700, 1), timed(0, 1)][..if has_rest { 2 } else { 1 }])
+  rig.grants_for(500, [700])
+  rig.kitchen.place(0, bare_coil)
+  if has_rest {
+    // The rest waits for its pot, and counts as on.
+    for _ in 0..999 {
+      rig.grants_for(1, [0])
+      expect rig.shows(stage: 2, seconds_left: 1)
+    }
+  }
+
+  for _ in 0..2 {
+    expect rig.hob.follow(0, []) fails :no_stages
+    rig.stays_off(1_000, if has_rest { :abandoned } else { :finished })
+  }
+}

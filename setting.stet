@@ -3,6 +3,7 @@
 must not panic
 
 import ./coils { steps_per_second }
+import ./plan { Plan, Progress }
 import ./supply { Watts }
 
 const max_away_seconds = 3_600
@@ -15,9 +16,11 @@ type StepsAway = Int where 0 <= it < max_away_seconds * steps_per_second
 pub type Status =
   | off
   | by_hand
+  | following(Progress)
+  | finished   // It switched itself off, because its plan ran out.
   | abandoned  // It switched itself off, because its pot stayed away.
 
-type Mode = by_hand(Watts) | abandoned
+type Mode = by_hand(Watts) | following(Plan) | finished | abandoned
 
 pub type Setting {
   mode: Mode,
@@ -27,25 +30,34 @@ pub type Setting {
 
 pub fn Setting.by_hand(watts: Watts) -> Setting { Setting { mode: :by_hand(watts) } }
 
+pub fn Setting.following(plan: Plan) -> Setting { Setting { mode: :following(plan) } }
+
 pub fn Setting.request(self) -> Watts {
   match @mode {
     :by_hand(watts) => watts
-    :abandoned => 0
+    :following(plan) => plan.watts()
+    :finished | :abandoned => 0
   }
 }
 
-pub fn Setting.status(self) -> Status {
+pub fn Setting.status(self, grant: Watts) -> Status {
   match @mode {
     :by_hand(0) => :off
     :by_hand(_) => :by_hand
+    :following(plan) => :following(plan.progress(grant))
+    :finished => :finished
     :abandoned => :abandoned
   }
 }
 
-fn Setting.is_on(self) -> Bool { @request() > 0 }
+fn Setting.is_on(self) -> Bool { @mode is :following(_) or @request() > 0 }
 
 // Settles this step's request, so it comes before the supply is shared out.
 pub fn Setting.begin_step(edit self, has_pot: Bool, away_seconds: AwaySeconds) {
+  if edit @mode is :following(plan) {
+    if plan.is_over() { @mode = :finished } else { plan.move_on() }
+  }
+
   if has_pot or not @is_on() {
     @steps_away = 0
   } else if @steps_away + 1 < away_seconds * steps_per_second {
@@ -53,4 +65,10 @@ pub fn Setting.begin_step(edit self, has_pot: Bool, away_seconds: AwaySeconds) {
   } else {
     self = Setting { mode: :abandoned }
   }
+}
+
+// Counts a step that found a pot toward the plan, if there is one. The request stays as it is until
+// the next step begins.
+pub fn Setting.count_step(edit self, grant: Watts) {
+  if edit @mode is :following(plan) { plan.count_step(grant) }
 }
