@@ -57,6 +57,7 @@ pub fn Hob.new(
       == Report { load: :no_pot, requested: 0, granted: 0, actual: 0, status: :off }
   }
 
+  claim result.away_seconds == away_seconds
   claim every burner in result.burners { burner.regulator.rating == rating }
 
   idle = Burner {
@@ -100,12 +101,9 @@ pub fn Hob.request(edit self, burner: Size, watts: Watts) {
       == if other == burner { watts } else { (old self).report(other).requested }
   }
 
-  // Nothing else changes, apart from the grants.
-  claim @size() == (old self).size() and @limit() == (old self).limit()
-  claim identical(@turns, old @turns)
-  claim every number, state in @burners {
-    identical(state, Burner { ..(old @burners)[number], setting: state.setting })
-  }
+  claim @report(burner).status == if watts == 0 { :off } else { :by_hand }
+  claim @burners[burner].setting.steps_away == 0
+  claim @differs_only_in_setting(old self, burner)
 
   @set(burner, Setting.by_hand(watts))
 }
@@ -113,6 +111,13 @@ pub fn Hob.request(edit self, burner: Size, watts: Watts) {
 // Replaces a burner's request or plan with these stages. It switches itself off after the last.
 pub fn Hob.follow(edit self, burner: Size, stages: [Stage]) fails Refusal {
   require burner < @size()
+  claim succeeds == plan.is_within_bounds(stages)
+  claim if fails { identical(self, old self) }
+  claim if succeeds {
+    @burners[burner].setting.is_start_of(stages) and @report(burner).requested == stages[0].watts
+  }
+
+  claim @differs_only_in_setting(old self, burner)
 
   @set(burner, Setting.following(Plan.new(stages)))
 }
@@ -122,6 +127,21 @@ fn Hob.set(edit self, burner: Size, setting: Setting) {
 
   @burners[burner].setting = setting
   @supply.ask(burner, @burners[burner].ask())
+}
+
+// Nothing has changed, apart from this burner's setting and the grants.
+spec fn Hob.differs_only_in_setting(self, earlier: Hob, burner: Size) -> Bool {
+  @size() == earlier.size()
+    and @limit() == earlier.limit()
+    and @away_seconds == earlier.away_seconds
+    and identical(@turns, earlier.turns)
+    and every number, state in @burners {
+      before = earlier.burners[number]
+      identical(
+        state,
+        if number == burner { Burner { ..before, setting: state.setting } } else { before },
+      )
+    }
 }
 
 pub data Report {
@@ -212,6 +232,26 @@ pub fn Hob.step(edit self) uses Coils {
       and @report(number).actual == burner.meter.watts
   }
 
+  // Each plan and each count of steps away moves on by one step. Only one that finds a pot counts
+  // toward a stage.
+  claim @away_seconds == old @away_seconds
+  claim every number, burner in @burners {
+    has_pot = burner.load is :pot(_)
+    counted = if has_pot { some(@supply.granted(number)) } else { none }
+    burner.setting.follows((old @burners)[number].setting, has_pot, @away_seconds, counted)
+  }
+
+  // No step switches a burner on, or abandons one that has its pot.
+  claim every burner in 0..@size() {
+    before = (old self).report(burner).status
+    report = @report(burner)
+    if before is :off | :finished | :abandoned {
+      report.status == before and report.requested == 0
+    } else {
+      not (report.status is :abandoned and report.load is :pot(_))
+    }
+  }
+
   // Every coil is pinged, and the settings are left alone, unless they run out.
   claim @size() == (old self).size() and @limit() == (old self).limit()
   claim every burner in 0..@size() {
@@ -235,6 +275,7 @@ pub fn Hob.step(edit self) uses Coils {
   @sense()
   @turns.deal(@supply, @peak_watts())
   @drive()
+  @count_step()
 }
 
 // If this burner has a pot, its coil was given a burst of these watts, unless none is that small.
@@ -255,6 +296,15 @@ fn Hob.sense(edit self) {
   round_size = slices.round_size(@supply)
   bus_volts = Coils.read_bus_volts()
   for number in 0..@size() {
+    invariant every at, burner in @burners {
+      before = (old @burners)[at].setting
+      if at < number {
+        burner.setting.follows(before, burner.load is :pot(_), @away_seconds, none)
+      } else {
+        identical(burner.setting, before)
+      }
+    }
+
     // This one only makes the step's proof quicker.
     invariant every done in 0..number { @burners[done].regulator.is_set_for(bus_volts) }
     invariant every done in 0..number {
@@ -324,8 +374,14 @@ fn Hob.drive(edit self) {
     if grant == 0 { burner.regulator.reset() }
 
     :pot(pot) = burner.load else continue
-    burner.setting.count_step(grant)
     burst = burner.regulator.plan(pot, @turns.slice[number], grant) else continue
     Coils.drive(number, burst)
+  }
+}
+
+// Counts this step toward the plan of each burner that has a pot.
+fn Hob.count_step(edit self) {
+  for number, edit burner in @burners {
+    if burner.load is :pot(_) { burner.setting.count_step(@supply.granted(number)) }
   }
 }

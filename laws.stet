@@ -46,3 +46,14 @@ pub proof fn nobody_goes_short_needlessly(hob: Hob, burner: Size) {
       and every other in 0..hob.size() { hob.report(other).granted <= report.granted }
   }
 }
+
+// A burner that shows as off, in any of the three ways, asks for nothing and is granted nothing.
+pub proof fn off_is_granted_nothing(hob: Hob, burner: Size) {
+  require burner < hob.size()
+
+  spec report = hob.report(burner)
+
+  claim if report.status is :off | :finished | :abandoned {
+    report.requested == report.granted == 0
+  }
+}

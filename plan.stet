@@ -59,10 +59,52 @@ fn work_in_a_step(kind: StageKind, grant: Watts) -> Watts {
 }
 
 // The stages are in an array, so that a step that drops a plan has nothing to free.
-pub type Plan { stages: [ValidStage; max_stages], size: Size, at: Size = 0, work_left: Work }
-  where at < size <= max_stages
+pub type Plan {
+  stages: [ValidStage; max_stages],
+  size: Size,
+  at: Size = 0,
+  work_left: Work,
+  grants: ProofOnly<List<Watts>> = proof_only([]),  // Those of this stage's steps that found a pot.
+} where at < size <= max_stages
+  claim @work_left == max(shortfall(@stages[@at], @grants), 0)
+
+// How far steps with these grants are from completing a stage.
+spec fn shortfall(stage: Stage, grants: [Watts]) -> Int {
+  match stage.kind {
+    :timed => stage.seconds * 500 - grants.size
+    :heat => stage.seconds * 500 * stage.watts - grants.sum()
+  }
+}
+
+pub spec fn is_within_bounds(stages: [Stage]) -> Bool {
+  1 <= stages.size <= 8 and every stage in stages {
+    1 <= stage.seconds <= 86_400
+      and 0 <= stage.watts < 1 << 32
+      and (stage.kind is :timed or stage.watts > 0)
+  }
+}
+
+pub spec fn Plan.is_start_of(self, stages: [Stage]) -> Bool {
+  @stages[..@size] == stages and @at == 0 and @grants.size == 0
+}
+
+spec fn Plan.is_stage_complete(self) -> Bool { shortfall(@stages[@at], @grants) <= 0 }
+
+pub spec fn Plan.is_complete(self) -> Bool { @is_stage_complete() and @at == @size - 1 }
+
+// This is `earlier` in the next step, once that step's grant has been counted, if it's given.
+pub spec fn Plan.follows(self, earlier: Plan, counted: Watts?) -> Bool {
+  so_far = if earlier.is_stage_complete() { [] } else { earlier.grants }
+  @stages == earlier.stages
+    and @size == earlier.size
+    and @at == earlier.at + (if earlier.is_stage_complete() { 1 } else { 0 })
+    and @grants == if counted is some(grant) { so_far + [grant] } else { so_far }
+}
 
 pub fn Plan.new(stages: [Stage]) -> Plan fails Refusal {
+  claim succeeds == is_within_bounds(stages)
+  claim if succeeds { result.is_start_of(stages) }
+
   if stages.is_empty() { fail :no_stages }
   if stages.size > max_stages { fail :too_many_stages }
 
@@ -86,12 +128,14 @@ pub fn Plan.is_over(self) -> Bool { @work_left == 0 and @at + 1 == @size }
 pub fn Plan.move_on(edit self) {
   if @work_left > 0 or @is_over() { return }
   @at += 1
-  @work_left = work_of(@stage())
+  @work_left = work_of(@stages[@at])
+  @grants = proof_only([])
 }
 
 // Counts a step that found a pot. Any excess in a stage's last step is dropped.
 pub fn Plan.count_step(edit self, grant: Watts) {
   @work_left = max(@work_left - work_in_a_step(@stage().kind, grant), 0)
+  @grants = proof_only(@grants + [grant])
 }
 
 pub data Progress {
@@ -101,6 +145,15 @@ pub data Progress {
 
 // This supposes that the grant goes on, or the stage's own watts if it's nothing.
 pub fn Plan.progress(self, grant: Watts) -> Progress {
+  spec stage = @stages[@at]
+  spec left = max(shortfall(stage, @grants), 0)
+  spec per_second = 500
+    * if stage.kind is :timed { 1 } else if grant == 0 { stage.watts } else { grant }
+
+  claim result.stage == @at + 1
+  claim (result.seconds_left - 1) * per_second < left <= result.seconds_left * per_second
+  claim (result.seconds_left == 0) == @is_stage_complete()
+
   pace = work_in_a_step(@stage().kind, if grant > 0 { grant } else { @watts() })
   Progress { stage: @at + 1, seconds_left: @work_left.ceil_div(pace * steps_per_second) }
 }

@@ -3,7 +3,7 @@
 must not panic
 
 import ./coils { steps_per_second }
-import ./plan { Plan, Progress }
+import ./plan { Plan, Progress, Stage }
 import ./supply { Watts }
 
 const max_away_seconds = 3_600
@@ -52,8 +52,35 @@ pub fn Setting.status(self, grant: Watts) -> Status {
 
 fn Setting.is_on(self) -> Bool { @mode is :following(_) or @request() > 0 }
 
+pub spec fn Setting.is_start_of(self, stages: [Stage]) -> Bool {
+  @mode is :following(plan) and plan.is_start_of(stages) and @steps_away == 0
+}
+
+// This is `earlier` in the next step, once that step's grant has been counted, if it's given.
+pub spec fn Setting.follows(
+  self,
+  earlier: Setting,
+  has_pot: Bool,
+  away_seconds: Int,
+  counted: Watts?,
+) -> Bool {
+  if earlier.mode is :by_hand(0) | :finished | :abandoned { return identical(@mode, earlier.mode) }
+  if earlier.mode is :following(plan) and plan.is_complete() { return @mode is :finished }
+
+  steps_away = if has_pot { 0 } else { earlier.steps_away + 1 }
+  if steps_away >= 500 * away_seconds { return @mode is :abandoned }
+  @steps_away == steps_away
+    and if earlier.mode is :following(before) {
+      @mode is :following(plan) and plan.follows(before, counted)
+    } else {
+      identical(@mode, earlier.mode)
+    }
+}
+
 // Settles this step's request, so it comes before the supply is shared out.
 pub fn Setting.begin_step(edit self, has_pot: Bool, away_seconds: AwaySeconds) {
+  claim @follows(old self, has_pot, away_seconds, none)
+
   if edit @mode is :following(plan) {
     if plan.is_over() { @mode = :finished } else { plan.move_on() }
   }
