@@ -3,9 +3,10 @@ An induction cooker driver that recognizes pots from a coil's fading ring, stays
 
 Call `Hob.step` every 2 ms. In integer arithmetic, it:
 1. pings each coil, and measures its resonance and damping to tell whether a suitable pot is on it (ring.stet)
-2. shares the supply fairly among the pots (supply.stet)
-3. has the pots that can't get all they asked for take turns, in slices of one step (slices.stet), once their grants are steady (turns.stet)
-4. solves for the frequency that gives each pot its watts at the bus voltage that it has just read, and starts a burst that ends by itself (regulator.stet).
+2. moves each plan on, and switches a burner off if its plan has run out or its pot has stayed away (plan.stet and setting.stet)
+3. shares the supply fairly among the pots (supply.stet)
+4. has the pots that can't get all they asked for take turns, in slices of one step (slices.stet), once their grants are steady (turns.stet)
+5. solves for the frequency that gives each pot its watts at the bus voltage that it has just read, and starts a burst that ends by itself (regulator.stet).
 
 ## Using it
 Add this folder to your project with `stet add DIR langar/hob`.
@@ -37,7 +38,39 @@ fn main() {
 
 `Kitchen` simulates the coils. For others, implement the four operations of `Coils` (coils.stet), and give `Hob.new` your inverter's `Rating`. All of a step's pings have to fit in 200 µs, so real coils would have to be pinged together.
 
-demo/ follows a morning in the kitchen, and prints [this](demo/output.txt):
+### Plans
+A burner can follow a plan of one to eight stages, and then switch itself off. This dal boils hard for half an hour, or longer on a short supply, and then simmers for two hours:
+
+```stet
+import langar/hob { Hob, Stage }
+
+fn start_dal(edit cooker: Hob, burner: Size) {
+  boil = Stage { kind: :heat, watts: 5_000, seconds: 1_800 }
+  simmer = Stage { kind: :timed, watts: 1_200, seconds: 7_200 }
+  cooker.follow(burner, [boil, simmer]) catch refusal { Console.print("refused: {refusal}") }
+}
+```
+
+- A `:timed` stage lasts for its seconds, whatever it's granted. At 0 W it's a rest.
+- A `:heat` stage lasts until its grants add up to its watts for its seconds. It can't be of 0 W.
+
+A stage has 1 to 86,400 seconds, of 500 steps each, and only steps that find a pot count. Its watts are the burner's request. A new plan or any `request` replaces a plan at once. If a plan is out of bounds, `follow` fails with a `Refusal` that says why, and changes nothing.
+
+### A pot that stays away
+A burner that's on, even at rest, switches itself off after 120 seconds with no pot. For another time, from 1 to 3,600 seconds, write `Hob.new(3, 7_000, away_seconds: 30)`. A pot that's back sooner heats again at once, and its plan goes on.
+
+A report's `status` is one of these. The last two stay, and the burner stays cold, until its next request or accepted plan.
+
+| Status | The burner |
+|-|-|
+| `:off` | has no plan, and a request of 0 W |
+| `:by_hand` | has a request above 0 W |
+| `:following(progress)` | is in `progress.stage`, from 1, with `progress.seconds_left`, rounded up. A heat stage supposes that its grant goes on, or its own watts if that's nothing |
+| `:finished` | switched itself off, because its plan ran out |
+| `:abandoned` | switched itself off, because its pot stayed away |
+
+### The demo
+demo/ follows a morning in the kitchen, with a plan for the dal, and prints [this](demo/output.txt):
 
     stet build demo/main.stet -o tmp/demo && tmp/demo
 
@@ -71,8 +104,17 @@ These proofs stop at the measurement. That the right half cycles are found, and 
 
 These watts are by the circuit's equation, for the pot that was measured and, except for that tenth, the strength that was learned. That they match the true power is only tested.
 
+**Plans and switching off** (hob.stet, setting.stet and plan.stet)
+- A burner that's off, finished or abandoned stays so and gets no burst, through any step or change of limit, and whatever another burner is told.
+- A plan is accepted just when it's within the bounds, and then starts at once from its first stage. One that's refused changes nothing.
+- A timed stage is complete once 500 steps for each of its seconds have found a pot, and a heat stage once the grants of such steps reach its watts times that many. The next step, pot or no pot, starts the next stage from nothing, or finishes the burner.
+- A burner that's on is abandoned in the step that completes the away time without a pot, and in no other. A pot, a request or an accepted plan starts that count again.
+- A plan works out its stage's number and its seconds left exactly, for any grant, and they're 0 only once the stage is complete.
+
+That a report shows those two numbers for the present grant, and that each stage after the first requests its own watts, is only tested.
+
 **Settings and reports** (hob.stet and meter.stet)
-- A new hob has every burner off. A request leaves the limit and the other requests alone, a new limit leaves the requests alone, and a step changes neither.
+- A new hob has every burner off. A request or a plan leaves the limit and the other burners' settings alone, and a new limit leaves them all alone. A step never changes the limit, or a request by hand unless it abandons the burner.
 - The power that's reported is the mean of that burner's own meter readings over the last round that ended, to the nearest watt.
 
 ## What's only tested
@@ -84,10 +126,11 @@ These are tested against the simulation, and never on real hardware:
 - **The mains.** With a true reading, any change between 374 and 1,120 V is allowed for in the same step, in a turn and in what it leaves over.
 - **Learning.** A surge that the bus reading misses, and that adds 15% to 100% to the power, is corrected after one burst of at least half the grant. Nothing is learned from a smaller one, from a dead meter, or from a burst in which the pot was swapped. A meter that's up to 10 W off moves the power that a pot settles at by at most twice as much.
 - **Grants that keep changing.** Pots truly draw within 3% of their grants while a neighbor, the requests, the limit or the mains change, at random or in a rhythm. They're alternating again by the time that the grants have been steady for 100 rounds.
+- **A change of stage is a change of request.** With generated plans, requests, limits and lifted pots, every step has the same grants and bursts as on a second hob that's worked by hand (test/model.tests).
 
 The limit is on granted watts, so leave some room below the breaker's rating. With the three simulated pots and the usual noise, one slice's true draw can be up to 3% over, and a poorer converter or a wrong sensor add to that.
 
-The demo's build checks that a step doesn't allocate. A burner's number, and the range of any watts or rating that you pass, are checked at run time.
+The demo's build checks that a step doesn't allocate or free. A burner's number, and the range of a request, a limit, a rating or an away time, are checked at run time.
 
 ## When a sensor is wrong
 This is how far the true power can move from the grant, on a bus that's really at its rating, before that 3%. The meter's tenth is proved by the circuit's equation, and the rest is tested.

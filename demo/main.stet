@@ -1,6 +1,6 @@
 // A morning in the langar: four burners share 12 kW, and volunteers move the pots around.
 
-import hob { Hob }
+import hob { Hob, Stage }
 import hob/coils { Coils }
 import hob/kitchen { Kitchen }
 
@@ -32,12 +32,32 @@ fn main() {
 
   langar.hob.set_limit(5_000)
   langar.show("The kitchen moves to the generator")
+
+  // This dal takes seconds, where a real one takes hours.
+  langar.kitchen.place(dal, kitchen.iron_pot)
+  boil = Stage { kind: :heat, watts: 3_500, seconds: 3 }
+  simmer = Stage { kind: :timed, watts: 800, seconds: 12 }
+  langar.hob.follow(dal, [boil, simmer])
+  langar.kitchen.place(rice, kitchen.bare_coil)
+  langar.show("The rice is carried out, and a new dal's 3 s boil will take 6 s")
+
+  langar.wait(seconds: 6)
+  langar.show("Six seconds later, the dal has turned itself down")
+
+  langar.wait(seconds: 120)
+  langar.kitchen.place(rice, kitchen.steel_pot)
+  langar.show("Two minutes later, the dal is done, and a new rice pot stays cold")
 }
 
 fn Langar.step(edit self) {
   claim never allocates
+  claim never frees
 
   with Coils = edit @kitchen { @hob.step() }
+}
+
+fn Langar.wait(edit self, seconds: Int) {
+  for _ in 0..seconds * coils.steps_per_second { @step() }
 }
 
 // Cooks for half a second, and then prints each burner's report and its next few slices.
@@ -54,7 +74,7 @@ fn Langar.show(edit self, title: Str) {
   }
 
   Console.print("{title} (limit {@hob.limit()} W)")
-  Console.print("        load      asked  granted   actual  kHz in each slice")
+  Console.print("        load    status             asked  granted   actual  kHz in each slice")
   Console.print("{rows.join("\n")}\n")
 }
 
@@ -65,6 +85,14 @@ fn describe(dish: Str, report: hob.Report) -> Text {
     :unreadable => "fault"
   }
 
+  status = match report.status {
+    :off => "off"
+    :by_hand => "by hand"
+    :following(progress) => "stage {progress.stage}, {progress.seconds_left} s"
+    :finished => "finished"
+    :abandoned => "abandoned"
+  }
+
   watts = [report.requested, report.granted, report.actual].map(each => "{each}".pad_start(9))
-  "  {dish.pad_end(6)}{load.pad_end(6)}{watts.join("")}"
+  "  {dish.pad_end(6)}{load.pad_end(8)}{status.pad_end(15)}{watts.join("")}"
 }
