@@ -111,7 +111,7 @@ These watts are by the circuit's equation, for the pot that was measured and, ex
 - A burner that's on is abandoned in the step that completes the away time without a pot, and in no other. A pot, a request or an accepted plan starts that count again.
 - A plan works out its stage's number and its seconds left exactly, for any grant, and they're 0 only once the stage is complete.
 
-That a report shows those two numbers for the present grant, and that each stage after the first requests its own watts, is only tested.
+That a report names the right status, with those two numbers for the present grant, and that each stage after the first requests its own watts, is only tested.
 
 **Settings and reports** (hob.stet and meter.stet)
 - A new hob has every burner off. A request or a plan leaves the limit and the other burners' settings alone, and a new limit leaves them all alone. A step never changes the limit, or a request by hand unless it abandons the burner.

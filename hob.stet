@@ -44,7 +44,7 @@ pub type Hob { burners: List<Burner>, supply: Supply, turns: Turns, away_seconds
   where supply.asks.size == burners.size and turns.slice.size == burners.size
   claim every number, burner in @burners { @supply.asks[number] == burner.ask() }
 
-// A hob whose burners are all off. One that's left on for `away_seconds` with no pot switches off.
+// A hob whose burners are all off. A burner switches itself off after `away_seconds` with no pot.
 pub fn Hob.new(
   burners: Size,
   limit: Watts,

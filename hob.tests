@@ -841,7 +841,7 @@ test "a new plan takes over at once, from its first stage, even between stages o
   rig.stays_off(1, :finished)
 }
 
-test "a pot that's lifted after a stage's last step leaves the burner finished, or in the next stage" {
+test "a plan moves on or finishes after a stage's last step, even if its pot has just been lifted" {
   has_rest = each(true, false)
   var rig = Rig.with_away_time(2)
   rig.hob.follow(0, [timed(700, 1), timed(0, 1)][..if has_rest { 2 } else { 1 }])

@@ -76,7 +76,6 @@ fn fair_level(asks: [Watts], limit: Watts) -> Watts {
     decreases spare
 
     short = asks.count(ask => ask > level)
-    proof cost_of_rise(level, 1, asks)
     if short == 0 or spare < short { return level }
 
     rise = spare / short
