@@ -1,7 +1,7 @@
 # Notes
 
 ## Open questions about the spec
-None.
+**Should the first burner take watts from a pot that asks for no more than an equal share?** It was asked to be granted its request as far as the supply goes. But SPEC.md and rule 5 promise such a pot its request in full, and that wasn't withdrawn, so for now the answer is no. Those pots are served even before the first burner. On 5,000 W, a first burner that asks for 7,000 W beside a simmer of 1,000 W is granted 4,000 W, and the simmer goes on. On 12,000 W, a first 9,000 W beside 3,000 and 7,000 W gives 9,000, 3,000 and 0 W, and not 9,000, 1,500 and 1,500 W.
 
 ## Rules that must always hold
 During a plan, a burner's request is its stage's watts.
@@ -10,7 +10,7 @@ During a plan, a burner's request is its stage's watts.
 2. A coil is never driven with only a spoon on it, or with nothing.
 3. When I lift a pot, its coil gets no more power from the next control step on. The burst in progress, of 1.8 ms at most, may finish.
 4. Granted watts never total more than the supply limit, on average or in any one slice.
-5. If I ask for no more than an equal share, I get it in full. The share is among the burners that have a pot and ask for heat. One without a pot is granted nothing, and keeps its request until it switches itself off or its plan moves on.
+5. If I ask for no more than an equal share, I get it in full, whichever burner is first. The share is of the whole limit, among the burners that have a pot and ask for heat. One without a pot is granted nothing, and keeps its request until it switches itself off or its plan moves on.
 6. A pot gets the watts that it was granted, to within 3% over time, however its neighbors come and go, and the power that I'm shown is what was metered. The only exceptions are these:
    - A pot that can't take its grant gets the most that it can, and the rest isn't passed on.
    - A burner starts at about 80%, and does so again after any step in which it's granted nothing.
@@ -20,20 +20,24 @@ During a plan, a burner's request is its stage's watts.
 8. Each step's bursts are planned for the bus voltage read in that step. So if that's true, a rise in the mains is allowed for at once, whatever the slice's size.
 9. While the grants are steady, every pot has a turn of at least its grant in each round.
 10. A burner that has switched itself off gets no heat until I give it a new request or plan, whatever is put on it.
+11. Putting my burner first never lowers its grant.
+12. While no burner is first, all the pots share the whole supply alike, with the grants and bursts of a hob that can't put one first.
 
 ## Other rules that a user would notice
 - A suitable pot is one that brings the coil's Q down to 10 or less. Aluminum doesn't, and stays cold. The line is on the measured Q, so a pan between 9.7 and 10.2 may go either way, and so may one from 9 up if it rings above 40 kHz.
 - A ring that's too faint, noisy or lopsided, dies or is cut short within three half cycles, or is outside about 12 to 90 kHz is reported as `unreadable`, and its coil isn't driven.
-- A burner that's on, even at rest in a plan, is *abandoned* in the step that completes the away time without a pot. A step that finds a pot, a request or an accepted plan starts that count again. A new limit or a refused plan doesn't.
+- A burner that's on, even at rest in a plan, is *abandoned* in the step that completes the away time without a pot. A step that finds a pot, a request or an accepted plan starts that count again. A new limit, a refused plan or putting a burner first doesn't.
 - A pot that's back sooner heats again at once, and its plan goes on from where it was.
 - A timed stage counts the steps that find a pot. A heat stage adds up its grants, whatever the meter reads, and carries no excess over. So with a pot and no supply, it waits for as long as that lasts.
 - A stage's last step heats as usual, and is reported with 0 s left. The next step, pot or no pot, belongs to the next stage, or finds the burner *finished*.
 - A change of stage gives the same grants and bursts as a request made just before that step. The round over which the meter is averaged may end in another step, as it does when a pot comes or goes.
 - A plan is refused, and changes nothing, unless it has 1 to 8 stages of 1 to 86,400 s, with watts that could be requested by hand, and no heat stage of 0 W. The first fault is the one that's told.
 - A request of 0 W shows as *off*, even on a burner that was finished or abandoned.
-- Burners that go short are all granted the same whole number of watts. Only they take turns.
+- One burner can be *first*, and a new hob has none. That takes effect at once, leaves every request and plan alone, and lasts until another burner or none is put first, even after the burner switches itself off.
+- The first burner is granted its request, as far as the supply goes after rule 5, and gets that in every slice. Nothing is held for it while it has no pot or asks for 0 W. The other pots that ask for more than an equal share divide what's left, and stay on even if that's nothing.
+- Apart from the first, burners that go short are all granted the same whole number of watts. Only they take turns. Beside a first burner, that may be less than a smaller request gets by rule 5.
 - A turn is no hotter than the smallest request among those burners, or than the weakest of their pots can take, but is never cooler than their grant. So on a supply that's only a little short, they alternate between higher and lower power without switching off.
-- When the pots that go short or their grant change, turns stop, and each pot gets just its grant in every slice. Turns start when those have been steady for 80 rounds. A pot that joins or leaves the turns counts as a change, even if its grant stays the same.
+- When the pots that take turns or their grant change, turns stop, and each pot gets just its grant in every slice. Turns start when those have been steady for 80 rounds. A pot that joins or leaves the turns counts as a change, even if its grant stays the same.
 - A turn gets cooler in the step that it has to, but only gets hotter again once in 80 rounds.
 - A report can be off for the one round in which turns start, stop or change their watts.
 - Power below what 100 kHz gives, about 150 W, comes from shorter bursts, and a slice that's too small for a microsecond gets none. Rounding loses 0.2 W for a usual pot, but one that rings at 88 kHz gets 19 W of 30 W.
