@@ -1,6 +1,7 @@
-// Spreads the grants over time. A burner that's granted all it asked for runs in every slice. The
-// rest are rationed: they pool their grants and take turns with the pool, running hotter and then
-// resting. That keeps each coil nearer to resonance, where its inverter wastes the least.
+// Spreads the grants over time. A burner that's first, or is granted all it asked for, runs in
+// every slice. The rest, whose bids are above the level, are rationed: they pool their grants and
+// take turns with the pool, running hotter and then resting. That keeps each coil nearer to
+// resonance, where its inverter wastes the least.
 
 must not panic
 
@@ -8,16 +9,16 @@ import ./supply { Supply, Watts, count_above, total_up_to }
 
 // The number of slices in which every rationed burner has had each place in the queue once.
 pub fn round_size(supply: Supply) -> Size {
-  claim result == max(count_above(supply.level, supply.asks), 1)
+  claim result == max(count_above(supply.level, supply.bids), 1)
 
-  max(supply.asks.count(ask => ask > supply.level), 1)
+  max(supply.bids.count(bid => bid > supply.level), 1)
 }
 
 // A rationed burner's place in the queue, in the slice with this number.
 pub spec fn place_of(supply: Supply, number: Int, burner: Int) -> Int {
   require 0 <= burner <= supply.asks.size
 
-  (number + count_above(supply.level, supply.asks[..burner])) % round_size(supply)
+  (number + count_above(supply.level, supply.bids[..burner])) % round_size(supply)
 }
 
 // What the rationed burners share in one slice, which is also what each is granted in a round.
@@ -32,7 +33,7 @@ pub spec fn left_at(supply: Supply, peak: Int, place: Int) -> Int {
 pub spec fn dealt(supply: Supply, peak: Int, number: Int, burner: Int) -> Int {
   require 0 <= burner < supply.asks.size
 
-  if supply.asks[burner] <= supply.level { return supply.asks[burner] }
+  if supply.bids[burner] <= supply.level { return supply.grants[burner] }
   min(left_at(supply, peak, place_of(supply, number, burner)), peak)
 }
 
@@ -40,9 +41,13 @@ pub spec fn dealt(supply: Supply, peak: Int, number: Int, burner: Int) -> Int {
 // each takes up to `peak` of what's left. The queue moves around by one place in each slice.
 pub fn deal(supply: Supply, peak: Watts, number: u64, edit slice: [Watts]) {
   require slice.size == supply.asks.size and peak >= supply.level
-  claim slice.sum() == total_up_to(supply.level, supply.asks)
-  claim every burner, ask in supply.asks {
-    if ask <= supply.level { slice[burner] == ask } else { slice[burner] <= peak }
+  claim slice.sum() == supply.grants.sum()
+  claim every burner, bid in supply.bids {
+    if bid <= supply.level {
+      slice[burner] == supply.granted(burner)
+    } else {
+      slice[burner] <= peak
+    }
   }
 
   claim every burner, watts in slice { watts == dealt(supply, peak, number, burner) }
@@ -52,8 +57,8 @@ pub fn deal(supply: Supply, peak: Watts, number: u64, edit slice: [Watts]) {
   first = Int(number % u64(places))
 
   var place = first
-  for burner, ask in supply.asks {
-    spec queued = count_above(supply.level, supply.asks[..burner])
+  for burner, bid in supply.bids {
+    spec queued = count_above(supply.level, supply.bids[..burner])
     spec has_wrapped = first + queued >= places
 
     invariant 0 <= place < places
@@ -61,7 +66,7 @@ pub fn deal(supply: Supply, peak: Watts, number: u64, edit slice: [Watts]) {
 
     // The places before p take min(p * peak, pool) between them, so a full circle takes the pool.
     invariant slice[..burner].sum()
-      == total_up_to(supply.level, supply.asks[..burner])
+      == supply.grants[..burner].sum()
         - queued * supply.level
         + min(place * peak, pool)
         - min(first * peak, pool)
@@ -72,8 +77,8 @@ pub fn deal(supply: Supply, peak: Watts, number: u64, edit slice: [Watts]) {
 
     proof wraps_once(number, queued, places)
     prove place == place_of(supply, number, burner)
-    if ask <= supply.level {
-      slice[burner] = ask
+    if bid <= supply.level {
+      slice[burner] = supply.granted(burner)
     } else {
       slice[burner] = Int((pool - i128(place) * peak).clamp(0, peak))
       place = if place + 1 < places { place + 1 } else { 0 }
@@ -95,8 +100,8 @@ pub spec fn due(supply: Supply, peak: Int, number: Int, burner: Int, owed: Int) 
 pub fn trim(supply: Supply, peak: Watts, number: u64, edit slice: [Watts], edit owed: [Watts]) {
   require slice.size == supply.asks.size and owed.size == supply.asks.size
   claim slice.sum() <= (old slice).sum()
-  claim every burner, ask in supply.asks {
-    if ask > supply.level {
+  claim every burner, bid in supply.bids {
+    if bid > supply.level {
       most = due(supply, peak, number, burner, (old owed)[burner])
       slice[burner] == min((old slice)[burner], most) and owed[burner] == most - slice[burner]
     } else {
@@ -105,19 +110,19 @@ pub fn trim(supply: Supply, peak: Watts, number: u64, edit slice: [Watts], edit 
   }
 
   places = round_size(supply)
-  proof pool_fits(supply.level, supply.asks)
+  proof pool_fits(supply.level, supply.bids)
   pool = places * supply.level
 
   var place = Int(number % u64(places))
-  for burner, ask in supply.asks {
+  for burner, bid in supply.bids {
     invariant place == place_of(supply, number, burner)
 
-    if ask <= supply.level { continue }
+    if bid <= supply.level { continue }
     if place == 0 or number == 0 { owed[burner] = Int(max(pool - i128(place) * peak, 0)) }
     slice[burner] = min(slice[burner], owed[burner])
     owed[burner] -= slice[burner]
 
-    proof wraps_once(number + count_above(supply.level, supply.asks[..burner]), 1, places)
+    proof wraps_once(number + count_above(supply.level, supply.bids[..burner]), 1, places)
     place = if place + 1 < places { place + 1 } else { 0 }
   }
 }
@@ -128,7 +133,7 @@ pub proof fn a_round_gives_the_grant(supply: Supply, peak: Watts, start: u64, bu
   claim range_list(0, round_size(supply)).sum(later => dealt(supply, peak, start + later, burner))
     == round_size(supply) * supply.granted(burner)
 
-  if supply.asks[burner] > supply.level {
+  if supply.bids[burner] > supply.level {
     part_of_a_round(supply, peak, start, burner, round_size(supply))
   }
 }
@@ -150,7 +155,7 @@ pub proof fn every_round_has_a_turn(supply: Supply, start: u64, burner: Size) {
 
 // The places before p take min(p * peak, pool) between them, so a run of places takes a difference.
 proof fn part_of_a_round(supply: Supply, peak: Watts, start: u64, burner: Size, count: Int) {
-  require burner < supply.asks.size and supply.asks[burner] > supply.level
+  require burner < supply.asks.size and supply.bids[burner] > supply.level
   require peak >= supply.level and 0 <= count <= round_size(supply)
 
   spec places = round_size(supply)
@@ -163,7 +168,7 @@ proof fn part_of_a_round(supply: Supply, peak: Watts, start: u64, burner: Size, 
       + if first + count >= places { pool } else { 0 }
 
   if count > 0 {
-    spec ahead = count_above(supply.level, supply.asks[..burner])
+    spec ahead = count_above(supply.level, supply.bids[..burner])
     part_of_a_round(supply, peak, start, burner, count - 1)
     wraps_once(start + ahead, count - 1, places)
     wraps_once(start + ahead, count, places)

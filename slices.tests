@@ -39,3 +39,18 @@ test "every round gives each burner exactly its grant" (
     expect slices.sum(slice => slice[burner]) == mains.granted(burner) * slices.size
   }
 }
+
+test "the first burner has its grant in every slice, even if it's short, and the rest take turns" {
+  (limit, expected) = each(
+    (12_000, [[7_000, 4_000, 0, 1_000], [7_000, 0, 4_000, 1_000]]),
+    (6_000, [[5_000, 0, 0, 1_000], [5_000, 0, 0, 1_000]]),
+  )
+
+  var mains = supply_for([7_000, 7_000, 7_000, 1_000], limit), slice = List<Watts>.filled(4, 0)
+  mains.put_first(0)
+  expect round_size(mains) == 2
+  for number, watts in expected {
+    deal(mains, 7_000, u64(number), edit slice)
+    expect slice.map(each => Int(each)) == watts
+  }
+}

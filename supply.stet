@@ -1,5 +1,6 @@
-// Shares one supply fairly. Each burner is granted what it asks for, up to a common level, and the
-// level is as high as the limit allows.
+// Shares one supply fairly. Burners that ask for no more than an equal share get it in full. The
+// burner that's first, if any, is served next. The rest bid for what's left: each is granted what
+// it asks for, up to a common level, and the level is as high as the limit allows.
 
 must not panic
 
@@ -8,9 +9,15 @@ pub type Watts = Int where 0 <= it < 1 << 32
 pub type Supply {
   pub readonly limit: Watts,
   pub readonly asks: List<Watts>,
+  pub readonly first: Size? = none,
+  pub readonly bids: List<Watts>,  // The asks, with 0 for those that the level doesn't apply to.
   pub readonly level: Watts,
+  pub readonly grants: List<Watts>,
+} where bids.size == asks.size and grants.size == asks.size and is_in_range(first, asks.size)
+
+pub fn is_in_range(first: Size?, burners: Size) -> Bool {
+  if first is some(burner) { burner < burners } else { true }
 }
-  claim is_fair(@level, @asks, @limit)
 
 pub spec fn total_up_to(level: Int, asks: [Watts]) -> Int { asks.sum(ask => min(ask, level)) }
 
@@ -24,7 +31,7 @@ pub spec fn is_fair(level: Int, asks: [Watts], limit: Int) -> Bool {
 
 pub fn Supply.new(burners: Size, limit: Watts) -> Supply {
   asks = List<Watts>.filled(burners, 0)
-  Supply { limit, level: fair_level(asks, limit), asks }
+  Supply { limit, asks, bids: asks, level: 0, grants: asks }
 }
 
 pub fn Supply.ask(edit self, burner: Size, watts: Watts) {
@@ -32,21 +39,28 @@ pub fn Supply.ask(edit self, burner: Size, watts: Watts) {
 
   if @asks[burner] == watts { return }
   @asks[burner] = watts
-  @level = fair_level(@asks, @limit)
+  @level = share_out(@limit, @asks, @first, edit @bids, edit @grants)
 }
 
-// Replaces every burner's ask, and only then finds the level.
+// Replaces every burner's ask, and only then shares out the supply.
 pub fn Supply.ask_all(edit self, ask_of: pure fn(Size) -> Watts) {
-  claim @asks.size == old @asks.size and @limit == old @limit
+  claim @asks.size == old @asks.size and @limit == old @limit and @first == old @first
   claim every burner, ask in @asks { ask == ask_of(burner) }
 
   for burner, edit ask in @asks { ask = ask_of(burner) }
-  @level = fair_level(@asks, @limit)
+  @level = share_out(@limit, @asks, @first, edit @bids, edit @grants)
 }
 
 pub fn Supply.set_limit(edit self, limit: Watts) {
   @limit = limit
-  @level = fair_level(@asks, limit)
+  @level = share_out(@limit, @asks, @first, edit @bids, edit @grants)
+}
+
+pub fn Supply.put_first(edit self, first: Size?) {
+  require is_in_range(first, @asks.size)
+
+  @first = first
+  @level = share_out(@limit, @asks, @first, edit @bids, edit @grants)
 }
 
 // Unlike an assignment, this never allocates.
@@ -55,14 +69,47 @@ pub fn Supply.copy_from(edit self, other: Supply) {
   claim identical(self, other)
 
   for burner, edit ask in @asks { ask = other.asks[burner] }
+  for burner, edit bid in @bids { bid = other.bids[burner] }
+  for burner, edit grant in @grants { grant = other.grants[burner] }
   @limit = other.limit
+  @first = other.first
   @level = other.level
 }
 
 pub fn Supply.granted(self, burner: Size) -> Watts {
   require burner < @asks.size
 
-  min(@asks[burner], @level)
+  @grants[burner]
+}
+
+// Sets every bid and grant, and returns the level.
+fn share_out(
+  limit: Watts,
+  asks: [Watts],
+  first: Size?,
+  edit bids: [Watts],
+  edit grants: [Watts],
+) -> Watts {
+  require bids.size == asks.size and grants.size == asks.size and is_in_range(first, asks.size)
+
+  share = limit / max(asks.count(ask => ask > 0), 1)
+  var spare = Int(limit)
+  for burner, ask in asks {
+    grants[burner] = if ask <= share { ask } else { 0 }
+    bids[burner] = ask - grants[burner]
+    spare -= grants[burner]
+  }
+
+  if first is some(burner) and bids[burner] > 0 {
+    grants[burner] = min(bids[burner], spare)
+    bids[burner] = 0
+    spare -= grants[burner]
+  }
+
+  level = fair_level(bids, spare)
+  for burner, bid in bids { grants[burner] += min(bid, level) }
+
+  level
 }
 
 // Raises the level by an equal share of what's spare, until there's too little left to share. Each

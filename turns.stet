@@ -30,9 +30,9 @@ pub type Turns {
   claim @supply.level <= @peak <= @first_peak and (@is_settled or @first_peak == @supply.level)
 
   // The rest of the queue's places are enough to give each burner what it's owed.
-  claim every burner, ask in @supply.asks {
+  claim every burner, bid in @supply.bids {
     left = slices.left_at(@supply, @peak, slices.place_of(@supply, @number, burner) + 1)
-    if ask > @supply.level {
+    if bid > @supply.level {
       @owed[burner] <= left and (@peak < @first_peak or @owed[burner] == left)
     }
   }
@@ -54,8 +54,8 @@ pub fn Turns.new(burners: Size) -> Turns {
 pub fn Turns.is_steady(self, supply: Supply) -> Bool {
   require supply.asks.size == @slice.size
 
-  supply.level == @supply.level and every burner, ask in supply.asks {
-    (ask > supply.level) == (@supply.asks[burner] > supply.level)
+  supply.level == @supply.level and every burner, bid in supply.bids {
+    (bid > supply.level) == (@supply.bids[burner] > supply.level)
   }
 }
 
@@ -103,8 +103,8 @@ pub spec fn Turns.follows(self, earlier: Turns, supply: Supply) -> Bool {
     and (not earlier.is_steady(supply) or @number % places == (earlier.number + 1) % places)
     and every burner, watts in @slice {
       is_head = slices.place_of(supply, @number, burner) == 0
-      if supply.asks[burner] <= supply.level {
-        watts == supply.asks[burner]
+      if supply.bids[burner] <= supply.level {
+        watts == supply.granted(burner)
       } else {
         watts <= @peak and (not is_head or watts >= supply.level)
       }
@@ -126,7 +126,7 @@ pub type Side = under | over
 spec fn Turns.allowance(self, burner: Int, side: Side) -> Int {
   require 0 <= burner < @slice.size
 
-  if @supply.asks[burner] <= @supply.level { return 0 }
+  if @supply.bids[burner] <= @supply.level { return 0 }
   this_spell = (@number + 1) * @supply.level
   last_spell = if @is_settled { spell_rounds * slices.pool_of(@supply) } else { 0 }
   match side {
