@@ -44,7 +44,8 @@ pub type Hob { burners: List<Burner>, supply: Supply, turns: Turns, away_seconds
   where supply.asks.size == burners.size and turns.slice.size == burners.size
   claim every number, burner in @burners { @supply.asks[number] == burner.ask() }
 
-// A hob whose burners are all off. A burner switches itself off after `away_seconds` with no pot.
+// A hob whose burners are all off, with none first. A burner switches itself off after
+// `away_seconds` with no pot.
 pub fn Hob.new(
   burners: Size,
   limit: Watts,
@@ -53,8 +54,14 @@ pub fn Hob.new(
 ) -> Hob {
   claim result.size() == burners and result.limit() == limit
   claim every burner in 0..burners {
-    result.report(burner)
-      == Report { load: :no_pot, requested: 0, granted: 0, actual: 0, status: :off }
+    result.report(burner) == Report {
+      load: :no_pot,
+      requested: 0,
+      granted: 0,
+      actual: 0,
+      status: :off,
+      is_first: false,
+    }
   }
 
   claim result.away_seconds == away_seconds
@@ -90,6 +97,14 @@ pub fn Hob.set_limit(edit self, limit: Watts) {
   }
 
   @supply.set_limit(limit)
+}
+
+// Serves this burner before the others, until another is put first, or none. Only pots that ask for
+// no more than an equal share are served before it.
+pub fn Hob.put_first(edit self, burner: Size?) {
+  require supply.is_in_range(burner, @size())
+
+  @supply.put_first(burner)
 }
 
 // Sets the power that a burner should give whenever it has a pot, and ends any plan. Zero turns it
@@ -150,6 +165,7 @@ pub data Report {
   granted: Watts,
   actual: Watts,  // What was metered, as a mean over the last round of slices.
   status: Status,
+  is_first: Bool = false,
 }
 
 pub fn Hob.report(self, burner: Size) -> Report {
@@ -163,6 +179,7 @@ pub fn Hob.report(self, burner: Size) -> Report {
     granted,
     actual: state.meter.watts,
     status: state.setting.status(granted),
+    is_first: @supply.first == burner,
   }
 }
 
@@ -206,12 +223,13 @@ pub fn Hob.step(edit self) uses Coils {
   claim last Coils.read_bus_volts() returned reading
     and every burner in @burners { burner.regulator.is_set_for(reading) }
 
-  // A pot with a grant of `sure_watts` isn't left cold. It's driven in every step if it has all
-  // that it asked for, and otherwise whenever it heads the queue, as it does once in each round.
+  // A pot with a grant of `sure_watts` isn't left cold. It's driven in every step if it's first or
+  // has all that it asked for, and otherwise whenever it heads the queue, as it does once a round.
   claim every number, burner in @burners {
     report = @report(number)
-    has_turn =
-      report.granted == report.requested or slices.place_of(@supply, @turns.number, number) == 0
+    has_turn = report.is_first
+      or report.granted == report.requested
+      or slices.place_of(@supply, @turns.number, number) == 0
     if has_turn and report.granted >= burner.regulator.sure_watts() { Coils.drive(number) called }
   }
 
@@ -332,22 +350,22 @@ fn Hob.sense(edit self) {
 // lose part of its grant.
 fn Hob.peak_watts(self) -> Watts {
   claim result >= @supply.level
-  claim every burner in @burners {
-    if burner.load is :pot(pot) and burner.ask() > @supply.level {
+  claim every number, burner in @burners {
+    if burner.load is :pot(pot) and @supply.bids[number] > @supply.level {
       result <= burner.ask() and result <= max(burner.regulator.max_watts(pot), @supply.level)
     }
   }
 
   // It's no cooler than it has to be, or the pots wouldn't take turns at all.
-  claim result >= @limit() or any burner in @burners {
+  claim result >= @limit() or any number, burner in @burners {
     burner.load is :pot(pot)
-      and burner.ask() > @supply.level
+      and @supply.bids[number] > @supply.level
       and result >= min(burner.ask(), burner.regulator.max_watts(pot))
   }
 
   var peak = @limit()
-  for burner in @burners {
-    if burner.load is :pot(pot) and burner.ask() > @supply.level {
+  for number, burner in @burners {
+    if burner.load is :pot(pot) and @supply.bids[number] > @supply.level {
       peak = min(peak, min(burner.ask(), burner.regulator.max_watts(pot)))
     }
   }
