@@ -573,7 +573,13 @@ const shelf = [iron_pot, steel_pot, iron_griddle, aluminum_pot, spoon, bare_coil
 
 type Position = Int where 0 <= it < 4
 type ShelfPlace = Int where 0 <= it < shelf.size
-type Move = place(Position, ShelfPlace) | request(Position, u16) | set_limit(u16) | wait(u8)
+
+type Move =
+  | place(Position, ShelfPlace)
+  | request(Position, u16)
+  | set_limit(u16)
+  | put_first(Position?)
+  | wait(u8)
 
 test "no order of moves harms a coil or overdraws the supply" (moves: List<Move>) {
   var rig =
@@ -586,6 +592,7 @@ test "no order of moves harms a coil or overdraws the supply" (moves: List<Move>
       :place(burner, at) => rig.kitchen.place(burner, shelf[at])
       :request(burner, watts) => rig.hob.request(burner, watts)
       :set_limit(watts) => rig.hob.set_limit(watts)
+      :put_first(burner) => rig.hob.put_first(burner)
       :wait(steps) => _ = rig.run(steps)
     }
 
@@ -1002,4 +1009,39 @@ test "a burner that's out of range panics if it's put first, as it does in a req
     var cooker = Hob.new(3, 6_000)
     if is_request { cooker.request(burner, 1_000) } else { cooker.put_first(burner) }
   }) fails tasks.StopReport { reason: :panic, .. }
+}
+
+type Firsts = List<(Position?, Pause?)> where 1 <= it.size <= 6
+
+test "pots average within 3% of their grants, whichever is put first in whatever rhythm" (
+  rhythm: Firsts,
+) {
+  set_time_limit(120s)
+  var rig =
+    Rig.new(9_000, [iron_pot, steel_pot, iron_pot, iron_griddle].map(pot => (pot, Watts(5_000))))
+  _ = rig.run(steps_per_second)
+
+  var steps = 0, granted = [0.0; 4], drawn = [0.0; 4]
+  while steps < 2 * steps_per_second {
+    for (first, pause) in rhythm {
+      rig.hob.put_first(first)
+      held = 1 + (pause else 0)
+      for burner, mean in rig.run(held) {
+        granted[burner] += F64(rig.hob.report(burner).granted * held)
+        drawn[burner] += mean * F64(held)
+      }
+
+      steps += held
+    }
+  }
+
+  for burner in 0..4 { expect 0.97 < drawn[burner] / granted[burner] < 1.03 }
+}
+
+test "putting first none, or a burner that has all it wants, changes no grant or burst" {
+  var rig = Rig.iron_pots(12_000, [0, 1_000, 3_100, 7_000, 7_000]), twin = copy rig
+  for step in 0..1_000 {
+    rig.hob.put_first(if step % 4 == 3 { none } else { step % 4 })
+    expect rig.step() == twin.step() and rig.grants() == twin.grants()
+  }
 }

@@ -63,6 +63,7 @@ type Trial {
   twin: Hob,
   twin_kitchen: Kitchen,
   away_seconds: Int,
+  first: Size? = none,
 }
 
 fn Trial.new(away_seconds: Int) -> Trial {
@@ -97,6 +98,7 @@ fn Trial.step(edit self) {
 
 fn Trial.turn_the_knobs(edit self) {
   for burner, card in @cards { @twin.request(burner, card.request()) }
+  @twin.put_first(@first)
 }
 
 fn Trial.compare(self) {
@@ -104,7 +106,7 @@ fn Trial.compare(self) {
     report = @hob.report(burner)
     grant = @twin.report(burner).granted
     expect report.requested == card.request() and report.granted == grant
-    expect report.status == card.status(grant)
+    expect report.status == card.status(grant) and report.is_first == (@first == burner)
     expect @kitchen.burst(burner) == @twin_kitchen.burst(burner)
   }
 }
@@ -120,6 +122,7 @@ type Move =
   | request(Position, Power)
   | follow(Position, List<(StageKind, Power, Seconds)>)
   | set_limit(Power)
+  | put_first(Position?)
   | wait(Steps)
   | wait_seconds(Seconds)
 
@@ -146,6 +149,10 @@ fn Trial.make(edit self, move: Move) {
     :set_limit(watts) => {
       @hob.set_limit(watts)
       @twin.set_limit(watts)
+    }
+    :put_first(burner) => {
+      @hob.put_first(burner)
+      @first = burner
     }
     :wait(steps) => for _ in 0..steps { @step() }
     :wait_seconds(seconds) => for _ in 0..500 * seconds { @step() }
