@@ -88,7 +88,7 @@ pub fn Hob.limit(self) -> Watts { @supply.limit }
 
 // Changes what the supply can give, as when the kitchen moves to a generator.
 pub fn Hob.set_limit(edit self, limit: Watts) {
-  claim @limit() == limit
+  claim @limit() == limit and @has_same_first(old self)
 
   // Only the supply changes, so every burner keeps its request, its pot and what it has learned.
   claim identical(self, Hob { ..old self, supply: @supply })
@@ -103,6 +103,13 @@ pub fn Hob.set_limit(edit self, limit: Watts) {
 // no more than an equal share are served before it.
 pub fn Hob.put_first(edit self, burner: Size?) {
   require supply.is_in_range(burner, @size())
+  claim every other in 0..@size() { @report(other).is_first == (burner == other) }
+
+  // It isn't a request, so every plan and every count of steps away is left alone.
+  claim identical(self, Hob { ..old self, supply: @supply }) and @limit() == (old self).limit()
+
+  // Putting my burner first never lowers its grant.
+  claim if burner is some(mine) { @report(mine).granted >= (old self).report(mine).granted }
 
   @supply.put_first(burner)
 }
@@ -148,6 +155,7 @@ fn Hob.set(edit self, burner: Size, setting: Setting) {
 spec fn Hob.differs_only_in_setting(self, earlier: Hob, burner: Size) -> Bool {
   @size() == earlier.size()
     and @limit() == earlier.limit()
+    and @has_same_first(earlier)
     and @away_seconds == earlier.away_seconds
     and identical(@turns, earlier.turns)
     and every number, state in @burners {
@@ -158,6 +166,8 @@ spec fn Hob.differs_only_in_setting(self, earlier: Hob, burner: Size) -> Bool {
       )
     }
 }
+
+spec fn Hob.has_same_first(self, earlier: Hob) -> Bool { @supply.first == earlier.supply.first }
 
 pub data Report {
   load: Load,  // What the latest ping found.
@@ -209,6 +219,12 @@ pub fn Hob.step(edit self) uses Coils {
   // Each step deals the next slice, which gives no burner more than it asked for.
   claim @turns.follows(old @turns, @supply)
   claim every number, burner in @burners { @turns.slice[number] <= burner.ask() }
+
+  // The first burner stays first, and is dealt its grant in every slice.
+  claim @has_same_first(old self)
+  claim every burner, watts in @turns.slice {
+    if @report(burner).is_first { watts == @report(burner).granted }
+  }
 
   // However the grants change, what's dealt keeps up with them (`turns.any_run_is_fair`).
   claim @turns.is_fair_after(old @turns)
@@ -311,6 +327,16 @@ spec fn Burner.is_driven_at(self, number: Size, watts: Watts) -> Bool {
 }
 
 fn Hob.sense(edit self) {
+  claim supply.fair_level.calls.size <= 1
+  claim every number, burner in @burners {
+    burner.setting.follows(
+      (old @burners)[number].setting,
+      burner.load is :pot(_),
+      @away_seconds,
+      none,
+    )
+  }
+
   round_size = slices.round_size(@supply)
   bus_volts = Coils.read_bus_volts()
   for number in 0..@size() {
@@ -375,6 +401,10 @@ fn Hob.peak_watts(self) -> Watts {
 
 fn Hob.drive(edit self) {
   proved require every number, watts in @turns.slice { @supply.granted(number) > 0 or watts == 0 }
+  claim every number, watts in @turns.slice {
+    if watts == 0 { Coils.drive(number) never called }
+  }
+
   claim every number, burner in @burners { burner.is_driven_at(number, @turns.slice[number]) }
   claim every number, burner in @burners {
     if @supply.granted(number) == 0 { burner.regulator.is_fresh() }
@@ -383,6 +413,7 @@ fn Hob.drive(edit self) {
   for number, edit burner in @burners {
     invariant every done in 0..number { @burners[done].is_driven_at(done, @turns.slice[done]) }
     invariant every later in number..@size() { not Coils.drive(later) called }
+    invariant every at, watts in @turns.slice { watts > 0 or not Coils.drive(at) called }
     invariant every done in 0..number {
       if @supply.granted(done) == 0 { @burners[done].regulator.is_fresh() }
     }
@@ -399,6 +430,16 @@ fn Hob.drive(edit self) {
 
 // Counts this step toward the plan of each burner that has a pot.
 fn Hob.count_step(edit self) {
+  claim every number, burner in @burners {
+    has_pot = burner.load is :pot(_)
+    counted = if has_pot { some(@supply.granted(number)) } else { none }
+    every earlier: Setting {
+      if (old @burners)[number].setting.follows(earlier, has_pot, @away_seconds, none) {
+        burner.setting.follows(earlier, has_pot, @away_seconds, counted)
+      }
+    }
+  }
+
   for number, edit burner in @burners {
     if burner.load is :pot(_) { burner.setting.count_step(@supply.granted(number)) }
   }

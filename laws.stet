@@ -7,21 +7,51 @@ pub proof fn grants_fit_the_limit(hob: Hob) {
   claim range_list(0, hob.size()).sum(burner => hob.report(burner).granted) <= hob.limit()
 }
 
-// A pot whose request is no more than an equal share gets it in full. The share is among the
+// This burner has a pot, and its request is no more than an equal share. The share is among the
 // burners that have a pot and want heat, so it's at least the limit divided by all the burners.
+spec fn Hob.is_modest(self, burner: Int) -> Bool {
+  require 0 <= burner < @size()
+
+  @report(burner).load is :pot(_) and @report(burner).requested * @cooking() <= @limit()
+}
+
+spec fn Hob.cooking(self) -> Int {
+  claim result == supply.count_above(0, @supply.asks)
+
+  range_list(0, @size())
+    .count(burner => @report(burner).load is :pot(_) and @report(burner).requested > 0)
+}
+
+// A pot whose request is no more than an equal share gets it in full, whichever burner is first.
 pub proof fn equal_share_is_granted(hob: Hob, burner: Size) {
+  require burner < hob.size()
+  claim if hob.is_modest(burner) { hob.report(burner).granted == hob.report(burner).requested }
+
+  supply.equal_share_is_granted(hob.supply, burner)
+}
+
+// A first burner that asks for more than that is granted all that it can be, after those pots.
+pub proof fn first_is_served_next(hob: Hob, burner: Size) {
   require burner < hob.size()
 
   spec report = hob.report(burner)
-  spec cooking = range_list(0, hob.size())
-    .count(other => hob.report(other).load is :pot(_) and hob.report(other).requested > 0)
+  spec promised = range_list(0, hob.size())
+    .sum(other => if hob.is_modest(other) { hob.report(other).requested } else { 0 })
 
-  claim if report.load is :pot(_) and report.requested * cooking <= hob.limit() {
-    report.granted == report.requested
+  claim if report.is_first and report.load is :pot(_) and not hob.is_modest(burner) {
+    report.granted == min(report.requested, hob.limit() - promised)
   }
 
-  prove cooking == supply.count_above(0, hob.supply.asks)
-  supply.equal_share_is_granted(hob.supply, burner)
+  spec share = supply.equal_share(hob.supply.asks, hob.limit())
+  modest_is_within_the_share(hob)
+  prove promised == supply.total_within(share, hob.supply.asks)
+}
+
+proof fn modest_is_within_the_share(hob: Hob) {
+  spec share = supply.equal_share(hob.supply.asks, hob.limit())
+  claim every burner, ask in hob.supply.asks {
+    hob.is_modest(burner) == (hob.report(burner).load is :pot(_) and ask <= share)
+  }
 }
 
 // No watts are held for a burner that can't use them, or didn't ask for them.
@@ -33,8 +63,7 @@ pub proof fn nothing_is_granted_unasked(hob: Hob, burner: Size) {
   claim report.granted <= if report.load is :pot(_) { report.requested } else { 0 }
 }
 
-// If a pot gets less than its request, nobody gets more than it does, and less than a watt for each
-// burner is left unused.
+// If a pot gets less than its request, less than a watt for each burner is left unused.
 pub proof fn nobody_goes_short_needlessly(hob: Hob, burner: Size) {
   require burner < hob.size()
 
@@ -43,8 +72,29 @@ pub proof fn nobody_goes_short_needlessly(hob: Hob, burner: Size) {
 
   claim if report.load is :pot(_) and report.granted < report.requested {
     hob.limit() - total < hob.size()
-      and every other in 0..hob.size() { hob.report(other).granted <= report.granted }
   }
+
+  prove total == hob.supply.grants.sum()
+}
+
+// If a pot that isn't first gets less than its request, nobody gets more than it does. The only
+// exceptions are a first burner that asks for more than an equal share, and modest pots beside it.
+pub proof fn pots_go_short_alike(hob: Hob, burner: Size, other: Size) {
+  require burner < hob.size() and other < hob.size()
+
+  spec report = hob.report(burner)
+  spec is_rationed =
+    report.load is :pot(_) and report.granted < report.requested and not report.is_first
+  spec has_large_first = any first in 0..hob.size() {
+    hob.report(first).is_first and hob.report(first).load is :pot(_) and not hob.is_modest(first)
+  }
+
+  claim if is_rationed and hob.report(other).granted > report.granted {
+    has_large_first and (hob.report(other).is_first or hob.is_modest(other))
+  }
+
+  modest_is_within_the_share(hob)
+  if not has_large_first { supply.one_level_is_fair(hob.supply) }
 }
 
 // A burner that shows as off, in any of the three ways, asks for nothing and is granted nothing.

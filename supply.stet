@@ -14,6 +14,21 @@ pub type Supply {
   pub readonly level: Watts,
   pub readonly grants: List<Watts>,
 } where bids.size == asks.size and grants.size == asks.size and is_in_range(first, asks.size)
+  claim is_shared(@limit, @asks, @first, @bids, @level, @grants)
+
+  // The grants fit the limit, and a watt more for each bid that's above the level wouldn't.
+  claim total_up_to(@level, @bids) <= @grants.sum() <= @limit
+  claim count_above(@level, @bids) == 0 or @grants.sum() + count_above(@level, @bids) > @limit
+
+  // Just those bids go short, and the first burner if the whole limit has been granted.
+  claim every burner, grant in @grants {
+    if @bids[burner] > @level {
+      grant == @level and @bids[burner] == @asks[burner] and @first != burner
+    } else {
+      grant == @asks[burner]
+        or (grant < @asks[burner] and @first == burner and @grants.sum() == @limit)
+    }
+  }
 
 pub fn is_in_range(first: Size?, burners: Size) -> Bool {
   if first is some(burner) { burner < burners } else { true }
@@ -27,6 +42,37 @@ pub spec fn count_above(level: Int, asks: [Watts]) -> Int { asks.count(ask => as
 pub spec fn is_fair(level: Int, asks: [Watts], limit: Int) -> Bool {
   total_up_to(level, asks) <= limit
     and (count_above(level, asks) == 0 or total_up_to(level + 1, asks) > limit)
+}
+
+// An equal share of the whole limit, among the burners that are asking.
+pub spec fn equal_share(asks: [Watts], limit: Int) -> Int { limit / max(count_above(0, asks), 1) }
+
+// The total of the asks that are no more than this share.
+pub spec fn total_within(share: Int, asks: [Watts]) -> Int {
+  asks.sum(ask => if ask <= share { ask } else { 0 })
+}
+
+// Asks within an equal share are served, then the first burner, and then the bids.
+spec fn is_shared(
+  limit: Watts,
+  asks: [Watts],
+  first: Size?,
+  bids: [Watts],
+  level: Watts,
+  grants: [Watts],
+) -> Bool {
+  opaque
+
+  share = equal_share(asks, limit)
+  asks.size == bids.size == grants.size and every burner, ask in asks {
+    if ask <= share {
+      bids[burner] == 0 and grants[burner] == ask
+    } else if first == burner {
+      bids[burner] == 0 and grants[burner] == min(ask, limit - total_within(share, asks))
+    } else {
+      bids[burner] == ask and grants[burner] == min(ask, level)
+    }
+  }
 }
 
 pub fn Supply.new(burners: Size, limit: Watts) -> Supply {
@@ -58,7 +104,9 @@ pub fn Supply.set_limit(edit self, limit: Watts) {
 
 pub fn Supply.put_first(edit self, first: Size?) {
   require is_in_range(first, @asks.size)
+  claim if first is some(burner) { @granted(burner) >= (old self).granted(burner) }
 
+  proof small_asks_are_set_aside(self, @asks.size)
   @first = first
   @level = share_out(@limit, @asks, @first, edit @bids, edit @grants)
 }
@@ -91,10 +139,21 @@ fn share_out(
   edit grants: [Watts],
 ) -> Watts {
   require bids.size == asks.size and grants.size == asks.size and is_in_range(first, asks.size)
+  claim is_shared(limit, asks, first, bids, result, grants)
+  claim total_up_to(result, bids) <= grants.sum() <= limit
+  claim count_above(result, bids) == 0 or grants.sum() + count_above(result, bids) > limit
+  claim if first is some(burner) { grants[burner] == asks[burner] or grants.sum() == limit }
 
   share = limit / max(asks.count(ask => ask > 0), 1)
   var spare = Int(limit)
   for burner, ask in asks {
+    invariant spare == limit - grants[..burner].sum() == limit - total_within(share, asks[..burner])
+    invariant spare >= limit - share * count_above(0, asks[..burner])
+    invariant every done in 0..burner {
+      grants[done] == (if asks[done] <= share { asks[done] } else { 0 })
+        and bids[done] == asks[done] - grants[done]
+    }
+
     grants[burner] = if ask <= share { ask } else { 0 }
     bids[burner] = ask - grants[burner]
     spare -= grants[burner]
@@ -107,7 +166,17 @@ fn share_out(
   }
 
   level = fair_level(bids, spare)
-  for burner, bid in bids { grants[burner] += min(bid, level) }
+  proof cost_of_rise(level, 1, bids)
+
+  spec served = grants
+  for burner, bid in bids {
+    invariant grants.sum() == limit - spare + total_up_to(level, bids[..burner])
+    invariant every at, grant in grants {
+      grant == served[at] + if at < burner { min(bids[at], level) } else { 0 }
+    }
+
+    grants[burner] += min(bid, level)
+  }
 
   level
 }
@@ -159,6 +228,49 @@ pub proof fn equal_share_is_granted(supply: Supply, burner: Size) {
 
   spec ask = supply.asks[burner]
   claim if ask * count_above(0, supply.asks) <= supply.limit { supply.granted(burner) == ask }
+}
 
-  cost_of_rise(0, supply.level + 1, supply.asks)
+// Unless the first burner asks for more than an equal share, it makes no difference: either every
+// ask is granted, or one fair level applies to them all.
+pub proof fn one_level_is_fair(supply: Supply) {
+  spec share = equal_share(supply.asks, supply.limit)
+
+  require if supply.first is some(first) { supply.asks[first] <= share }
+
+  claim supply.grants == supply.asks
+    or (is_fair(supply.level, supply.asks, supply.limit)
+      and every burner, ask in supply.asks { supply.granted(burner) == min(ask, supply.level) })
+
+  if count_above(supply.level, supply.bids) > 0 {
+    if supply.level < share { low_level_leaves_room(supply, share, supply.asks.size) }
+    prove supply.level >= share
+    prove every burner, ask in supply.asks { supply.grants[burner] == min(ask, supply.level) }
+    prove supply.grants.sum() == total_up_to(supply.level, supply.asks)
+    prove count_above(supply.level, supply.bids) == count_above(supply.level, supply.asks)
+    cost_of_rise(supply.level, 1, supply.asks)
+  }
+}
+
+// At a level under an equal share, a watt more would keep every burner within that share.
+proof fn low_level_leaves_room(supply: Supply, share: Int, size: Size) {
+  require supply.level < share and size <= supply.asks.size
+  require every grant in supply.grants { grant <= share }
+  claim supply.grants[..size].sum() + count_above(supply.level, supply.bids[..size])
+    <= share * count_above(0, supply.asks[..size])
+
+  if size > 0 { low_level_leaves_room(supply, share, size - 1) }
+}
+
+// No larger ask is granted any of the watts that the asks within an equal share need.
+proof fn small_asks_are_set_aside(supply: Supply, size: Size) {
+  require size <= supply.asks.size
+
+  spec share = equal_share(supply.asks, supply.limit)
+  spec rest = supply.grants[..size].sum() - total_within(share, supply.asks[..size])
+
+  claim rest >= 0 and every burner in 0..size {
+    supply.asks[burner] <= share or supply.grants[burner] <= rest
+  }
+
+  if size > 0 { small_asks_are_set_aside(supply, size - 1) }
 }

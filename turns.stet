@@ -64,6 +64,7 @@ pub fn Turns.deal(edit self, supply: Supply, max_peak: Watts) {
   require supply.asks.size == @slice.size and max_peak >= supply.level
   claim @follows(old self, supply) and @peak <= max_peak
   claim @slice.sum() <= supply.limit
+  claim every burner, watts in @slice { supply.granted(burner) > 0 or watts == 0 }
   claim @is_fair_after(old self)
 
   // While the grants are steady, spells run their length, and a turn is as hot as its spell allows.
