@@ -4,8 +4,8 @@ An induction cooker driver that recognizes pots from a coil's fading ring, stays
 Call `Hob.step` every 2 ms. In integer arithmetic, it:
 1. pings each coil, and measures its resonance and damping to tell whether a suitable pot is on it (ring.stet)
 2. moves each plan on, and switches a burner off if its plan has run out or its pot has stayed away (plan.stet and setting.stet)
-3. shares the supply fairly among the pots (supply.stet)
-4. has the pots that can't get all they asked for take turns, in slices of one step (slices.stet), once their grants are steady (turns.stet)
+3. shares the supply fairly among the pots, one of which may be put first (supply.stet)
+4. has the other pots that can't get all they asked for take turns, in slices of one step (slices.stet), once their grants are steady (turns.stet)
 5. solves for the frequency that gives each pot its watts at the bus voltage that it has just read, and starts a burst that ends by itself (regulator.stet).
 
 ## Using it
@@ -56,6 +56,27 @@ fn start_dal(edit cooker: Hob, burner: Size) {
 
 A stage has 1 to 86,400 seconds, of 500 steps each, and only steps that find a pot count. Its watts are the burner's request. A new plan or any `request` replaces a plan at once. If a plan is out of bounds, `follow` fails with a `Refusal` that says why, and changes nothing.
 
+### Putting a burner first
+On a short supply, one burner can be served before the others:
+
+```stet
+import langar/hob { Hob }
+
+// Three pots ask for 7,000 W each, on 12,000 W.
+fn hurry(edit cooker: Hob) {
+  cooker.put_first(0)     // They're granted 7,000, 2,500 and 2,500 W, at once.
+  cooker.put_first(2)     // That replaces burner 0, so it's 2,500, 2,500 and 7,000 W.
+  cooker.put_first(none)  // Each is granted 4,000 W, as on a new hob.
+}
+```
+
+The supply then goes out in this order:
+1. **Pots that ask for no more than an equal share** of the whole limit still get it in full. So on 5,000 W, a simmer of 1,000 W goes on, and leaves a first burner 4,000 W at most.
+2. **The first burner** is granted its request, by hand or from its plan, as far as the rest goes. It gets that in every slice, and takes no turns. Nothing is held for it while it has no pot or asks for 0 W.
+3. **The other pots** share what's left, which may be nothing.
+
+A burner stays first until you change that, even after it switches itself off, and its report has `is_first`. Putting it first leaves every request, plan and count toward the away time alone. A number that's out of range panics, as it does in `request`.
+
 ### A pot that stays away
 A burner that's on, even at rest, switches itself off after 120 seconds with no pot. For another time, from 1 to 3,600 seconds, write `Hob.new(3, 7_000, away_seconds: 30)`. A pot that's back sooner heats again at once, and its plan goes on.
 
@@ -70,7 +91,7 @@ A report's `status` is one of these. The last two stay, and the burner stays col
 | `:abandoned` | switched itself off, because its pot stayed away |
 
 ### The demo
-demo/ follows a morning in the kitchen, with a plan for the dal, and prints [this](demo/output.txt):
+demo/ follows a morning in the kitchen, with a plan for the dal and the rice put first, and prints [this](demo/output.txt):
 
     stet build demo/main.stet -o tmp/demo && tmp/demo
 
@@ -86,14 +107,18 @@ These hold for any number of burners, and whatever the coils answer. A *round* h
 
 These proofs stop at the measurement. That the right half cycles are found, and that it matches what's on the coil, is only tested.
 
-**Sharing** (laws.stet, hob.stet and slices.stet)
+**Sharing** (laws.stet, hob.stet, supply.stet and slices.stet)
 - Granted watts never total more than the limit, and nor do the watts that are dealt out for any one slice.
-- A burner with a pot that asks for no more than an equal share is granted it in full.
+- A burner with a pot that asks for no more than an equal share is granted it in full, whichever burner is first.
+- A first burner with a pot that asks for more than that is granted its request, or all that those burners leave. It's dealt its grant in every slice.
+- Putting a burner first never lowers its grant.
 - No burner is granted or dealt more than it asked for, or anything without a pot.
-- If a pot is granted less than it asked for, no other is granted more, and less than a watt for each burner is left over.
-- Each step deals the next slice. While the same burners go short, with the same grant, every burner has a turn of at least its grant in each round.
+- If a pot is granted less than it asked for, less than a watt for each burner is left over.
+- If that pot isn't first, no other is granted more, except a first burner that asks for more than an equal share, and the pots beside it that don't.
+- With no such first burner, every pot is granted its request up to one level, which is the highest that fits the limit.
+- Each step deals the next slice. While the same burners take turns, with the same grant, every burner has a turn of at least its grant in each round.
 - Over any run of steps, whatever changes in it and in whatever rhythm, each burner is dealt within 1.25% of all that it was granted, give or take two slices of the limit that held before the run.
-- The watts of a full turn are set once in 80 rounds. Until those change, or the pots that go short or their grant do, any round deals each burner exactly its grant, on average.
+- The watts of a full turn are set once in 80 rounds. Until those change, or the pots that take turns or their grant do, any round deals each burner exactly its grant, on average.
 
 **Heating** (hob.stet and regulator.stet)
 - A pot's burst gives at most 1% more than it was dealt. It gives at most 1% and a microsecond's worth less, unless it's already the hottest that keeps 10% above resonance.
@@ -115,6 +140,7 @@ That a report names the right status, with those two numbers for the present gra
 
 **Settings and reports** (hob.stet and meter.stet)
 - A new hob has every burner off. A request or a plan leaves the limit and the other burners' settings alone, and a new limit leaves them all alone. A step never changes the limit, or a request by hand unless it abandons the burner.
+- A new hob has none first. `put_first` leaves the limit and every setting alone, and no request, plan, new limit or step changes which burner is first.
 - The power that's reported is the mean of that burner's own meter readings over the last round that ended, to the nearest watt.
 
 ## What's only tested
@@ -125,8 +151,9 @@ These are tested against the simulation, and never on real hardware:
 - **True power.** The three simulated pots start at about 80% of their grants, and reach 97% in 50 steps, if they can take that much. After 100 rounds they average within 1%, on a bus of 480 to 615 V, and an iron pot does at 400 V too. A tiny grant may be a further 0.2 W off. A pot that resonates much higher has coarser steps at low power, and may settle further under its grant.
 - **The mains.** With a true reading, any change between 374 and 1,120 V is allowed for in the same step, in a turn and in what it leaves over.
 - **Learning.** A surge that the bus reading misses, and that adds 15% to 100% to the power, is corrected after one burst of at least half the grant. Nothing is learned from a smaller one, from a dead meter, or from a burst in which the pot was swapped. A meter that's up to 10 W off moves the power that a pot settles at by at most twice as much.
-- **Grants that keep changing.** Pots truly draw within 3% of their grants while a neighbor, the requests, the limit or the mains change, at random or in a rhythm. They're alternating again by the time that the grants have been steady for 100 rounds.
-- **A change of stage is a change of request.** With generated plans, requests, limits and lifted pots, every step has the same grants and bursts as on a second hob that's worked by hand (test/model.tests).
+- **Grants that keep changing.** Pots truly draw within 3% of their grants while a neighbor, the requests, the limit, the first burner or the mains change, at random or in a rhythm. They're alternating again by the time that the grants have been steady for 100 rounds.
+- **A needless `put_first` changes no burst.** That's one for a burner that would have its request anyway, compared with a hob that has none first.
+- **A change of stage is a change of request.** With generated plans, requests, limits, first burners and lifted pots, every step has the same grants and bursts as on a second hob that's worked by hand (test/model.tests).
 
 The limit is on granted watts, so leave some room below the breaker's rating. With the three simulated pots and the usual noise, one slice's true draw can be up to 3% over, and a poorer converter or a wrong sensor add to that.
 

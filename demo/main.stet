@@ -47,6 +47,11 @@ fn main() {
   langar.wait(seconds: 120)
   langar.kitchen.place(rice, kitchen.steel_pot)
   langar.show("Two minutes later, the dal is done, and a new rice pot stays cold")
+
+  langar.hob.set_limit(9_000)
+  langar.hob.request(rice, 6_000)
+  langar.hob.put_first(rice)
+  langar.show("The meal is waiting for that rice, so it's put first (*)")
 }
 
 fn Langar.step(edit self) {
@@ -94,5 +99,6 @@ fn describe(dish: Str, report: hob.Report) -> Text {
   }
 
   watts = [report.requested, report.granted, report.actual].map(each => "{each}".pad_start(9))
-  "  {dish.pad_end(6)}{load.pad_end(8)}{status.pad_end(15)}{watts.join("")}"
+  mark = if report.is_first { "*" } else { " " }
+  "{mark} {dish.pad_end(6)}{load.pad_end(8)}{status.pad_end(15)}{watts.join("")}"
 }

@@ -47,3 +47,10 @@ Two minutes later, the dal is done, and a new rice pot stays cold (limit 5000 W)
   roti  pot     by hand             6000     3500     3521  32.4  32.4  32.4  32.4  32.3  32.4
   chai  pot     by hand             1500     1500     1505  46.3  46.3  46.3  46.3  46.4  46.3
 
+The meal is waiting for that rice, so it's put first (*) (limit 9000 W)
+        load    status             asked  granted   actual  kHz in each slice
+  dal   pot     finished               0        0        0     -     -     -     -     -     -
+* rice  pot     by hand             6000     6000     5999  36.0  36.0  36.0  36.0  36.0  36.0
+  roti  pot     by hand             6000     1500     1493  41.8  41.9  41.7  41.7  41.8  41.7
+  chai  pot     by hand             1500     1500     1501  46.3  46.3  46.3  46.3  46.3  46.3
+
