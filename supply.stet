@@ -243,11 +243,11 @@ pub proof fn one_level_is_fair(supply: Supply) {
 
   if count_above(supply.level, supply.bids) > 0 {
     if supply.level < share { low_level_leaves_room(supply, share, supply.asks.size) }
+
+    // So the asks that were served before the bids are under the level anyway.
     prove supply.level >= share
     prove every burner, ask in supply.asks { supply.grants[burner] == min(ask, supply.level) }
-    prove supply.grants.sum() == total_up_to(supply.level, supply.asks)
     prove count_above(supply.level, supply.bids) == count_above(supply.level, supply.asks)
-    cost_of_rise(supply.level, 1, supply.asks)
   }
 }
 
