@@ -98,48 +98,53 @@ demo/ follows a morning in the kitchen, with a plan for the dal and the rice put
 bench/ is built the same way. On an x86-64 server, a step for four burners takes about 1.2 µs.
 
 ## What's proved
-These hold for any number of burners, and whatever the coils answer. A *round* has one step for each pot that's taking turns, or just one if none is.
+These hold for any number of burners, and whatever the coils answer.
+
+A burner's *grant* is its part of the supply, on average. In each step, or *slice*, it's *dealt* some watts, which may be more or less than its grant if it's taking turns. A *round* has one step for each pot that's taking turns, or just one if none is. An *equal share* is the limit divided among the burners that have a pot and ask for heat. A request is *small* if it's no more than that, and otherwise *large*.
 
 **Safety** (hob.stet and ring.stet)
 - Every step pings every coil. A coil is only driven if its burner is on and that ping was recognized as a pot, and then just once, at least 10% above the resonance that it measured.
 - Nothing is recognized as a pot unless its measured Q is 10 or less: the three half cycles that were found in its ring have to shrink by a mean factor of 1.17 or more.
 - A step ends, as long as the coils' operations do, and none of its indexes or arithmetic can panic. It shares out the supply at most once, however many pots came or went.
 
-These proofs stop at the measurement. That the right half cycles are found, and that it matches what's on the coil, is only tested.
+These proofs stop at the measurement. That it matches what's on the coil, so that a pot is found and a spoon stays cold, is only tested.
 
 **Sharing** (laws.stet, hob.stet, supply.stet and slices.stet)
 - Granted watts never total more than the limit, and nor do the watts that are dealt out for any one slice.
-- A burner with a pot that asks for no more than an equal share is granted it in full, whichever burner is first.
-- A first burner with a pot that asks for more than that is granted its request, or all that those burners leave. It's dealt its grant in every slice.
+- A pot with a small request is granted it in full, whichever burner is first.
+- A pot on the first burner is granted its request, or all that the small requests leave. It's dealt its grant in every slice.
 - Putting a burner first never lowers its grant.
 - No burner is granted or dealt more than it asked for, or anything without a pot.
 - If a pot is granted less than it asked for, less than a watt for each burner is left over.
-- If that pot isn't first, no other is granted more, except a first burner that asks for more than an equal share, and the pots beside it that don't.
-- With no such first burner, every pot is granted its request up to one level, which is the highest that fits the limit.
-- Each step deals the next slice. While the same burners take turns, with the same grant, every burner has a turn of at least its grant in each round.
+- Unless a pot on the first burner has a large request, every pot is granted its request up to one level, which is the highest that fits the limit.
+- Beside a first pot with a large request, such a level applies only to the other large requests, and may be 0 W.
+- While the same pots take turns, with the same grant, each is dealt a turn of at least its grant in every round.
 - Over any run of steps, whatever changes in it and in whatever rhythm, each burner is dealt within 1.25% of all that it was granted, give or take two slices of the limit that held before the run.
-- The watts of a full turn are set once in 80 rounds. Until those change, or the pots that take turns or their grant do, any round deals each burner exactly its grant, on average.
+- The watts of a full turn are set every 80 rounds, and in between they can only fall. Until they do, or the pots that take turns or their grant change, any round deals each burner exactly its grant, on average.
+
+That a step does make the pots alternate, in turns that aren't too hot for them to take, is only tested.
 
 **Heating** (hob.stet and regulator.stet)
-- A pot's burst gives at most 1% more than it was dealt. It gives at most 1% and a microsecond's worth less, unless it's already the hottest that keeps 10% above resonance.
+- A pot's burst is planned to give what it was dealt, to within 1%. It may be a microsecond shorter than that. If the pot can't take so much, it gets the hottest burst that keeps 10% above resonance.
 - A pot that's dealt any watts gets a burst, unless even a microsecond at 100 kHz would give 99% of them or more. On the default rating, one that's granted 120 W or more is always driven in its turn. On a bus that reads above its rating, that takes up to 480 W.
 - A step reads the bus once, before any burst, and plans every burst for that voltage. A reading under two thirds of the rated voltage counts as the rated voltage, and one over twice it as twice.
 - Whatever a meter has read, a burst gives at most a tenth more than it was dealt, judged only by the `Rating` that you gave and that voltage. Rounding may add 1% and a milliwatt.
-- The inverter's strength is corrected by the meter, to at most four times what the rating implies at that voltage or the rated one, whichever is higher. A burner that's granted nothing in a step forgets all that it learned.
+- No meter can cut the power to less than a quarter, judged in the same way, or by the rated voltage if the bus reads low.
+- A burner that's granted nothing in a step forgets all that it learned from its meter.
 
-These watts are by the circuit's equation, for the pot that was measured and, except for that tenth, the strength that was learned. That they match the true power is only tested.
+These watts are worked out by the circuit's equation, for the pot as it was measured. In the first two rules, they include whatever correction was learned from the meter. That the meter really corrects the power, and that a pot truly draws these watts, is only tested.
 
 **Plans and switching off** (hob.stet, setting.stet and plan.stet)
 - A burner that's off, finished or abandoned stays so and gets no burst, through any step or change of limit, and whatever another burner is told.
 - A plan is accepted just when it's within the bounds, and then starts at once from its first stage. One that's refused changes nothing.
-- A timed stage is complete once 500 steps for each of its seconds have found a pot, and a heat stage once the grants of such steps reach its watts times that many. The next step, pot or no pot, starts the next stage from nothing, or finishes the burner.
+- Only steps that find a pot count toward a stage. A timed stage is complete after 500 of them for each of its seconds, and a heat stage once their grants add up to its watts × its seconds × 500. The next step, pot or no pot, starts the next stage from nothing, or finishes the burner.
 - A burner that's on is abandoned in the step that completes the away time without a pot, and in no other. A pot, a request or an accepted plan starts that count again.
-- A plan works out its stage's number and its seconds left exactly, for any grant, and they're 0 only once the stage is complete.
+- A plan works out its stage's number and its seconds left exactly, for any grant, and the seconds are 0 only once the stage is complete.
 
-That a report names the right status, with those two numbers for the present grant, and that each stage after the first requests its own watts, is only tested.
+Two things are only tested: that a report shows the right status, stage and seconds left, and that each stage after the first requests its own watts.
 
 **Settings and reports** (hob.stet and meter.stet)
-- A new hob has every burner off. A request or a plan leaves the limit and the other burners' settings alone, and a new limit leaves them all alone. A step never changes the limit, or a request by hand unless it abandons the burner.
+- A new hob has every burner off. A request or a plan leaves the limit and the other burners' settings alone, and a new limit leaves them all alone. A step never changes the limit, and only changes a request by hand when it abandons the burner.
 - A new hob has none first. `put_first` leaves the limit and every setting alone, and no request, plan, new limit or step changes which burner is first.
 - The power that's reported is the mean of that burner's own meter readings over the last round that ended, to the nearest watt.
 
