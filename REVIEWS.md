@@ -32,3 +32,28 @@ These follow the rules as they're written, or fall in gaps that are named, but c
 6. **With a stuck meter, the report looks right and the power isn't.** A grant of 2,000 W drew 4,950 W with the meter at 1,900 W and the bus reading 374 V. A grant of 5,000 W drew 1,260 W with the meter at 5,100 W, though README.md's row for a meter that sticks gives only "up to a tenth more". With the bus also reading 1,120 V it drew 317 W, and the table has no row for both reading high.
 7. **One volt of brownout more than halves the power.** A grant of 3,000 W draws 3,000 W at 374 V, and 1,333 W at 373 V. If the capacitor is also 20% over its rating, the first burst after the mains is back is 3,970 W.
 8. **Real coils need more than a steady gain.** With an offset that drifts down by 800 counts over a ring, the spoon was driven in 197 of 500 steps, at about 400 W. With a 25 kHz hum of 200 counts, the aluminum pot was driven in 287 of 2,000. A drift of 600 counts, or a hum of 150, did no harm.
+
+## 2027-01-08, a second review, at 0498cd1
+I looked where the review above didn't, mostly at true power, reported power and pots that move. I found one very small bug, in a report, and none in what's granted or driven. The code hasn't changed, so the two bugs above are still open.
+
+### What I tried
+- **True power** for 3,080 mixes of resonance (13 to 89 kHz), Q (1.2 to 8.9) and request. Every pot that was found and could take its grant settled within 2%.
+- **The 3% that a slice may be over.** It held for the three simulated pots near their hottest, on 400 to 560 V, and from the first step after a swap of pots or a jump in the request, even from 1 to 14,000 W.
+- **Two to twelve unlike pots,** with a 300 Hz ripple on the bus and a limit that changed in time with the 80 rounds. Each drew within 1.3% of its grants.
+- **Moving pots:** slid on, slid off, rocked, lifted and swapped during a burst. One that took 50 ms or more to move drew at most 11% too much in a slice.
+- **60 million rings that were cut short or froze,** with an offset, the wrong gain and noise together. None made a pot of a spoon, aluminum or a bare coil, or put a resonance 5% low.
+- **Other cases:** ratings of 12 to 1,000 V, reports as turns cool, a dead mains, and a whole heat stage of 86,400 s, which ended in the right step.
+
+### Bugs
+**1. A report can be off for two rounds when a turn cools.** That's only 24 ms here, and the pot still gets its grant over time.
+- Input: six iron pots ask for 7,000 W each, on 12,000 W. After step 1,001, burner 0 asks for 3,000 W. Every grant stays at 2,000 W, and a round is six steps.
+- Right answer: `actual` is about 2,000 W in all but six steps, since NOTES.md says "A report can be off for the one round in which turns start, stop or change their watts".
+- What it did: burner 2 reported 1,667 W in steps 1,003 to 1,008, and 1,338 W in steps 1,009 to 1,014. Both are true means of its meter, as README.md says. I didn't see it with four pots or fewer.
+
+### For the owner to decide
+These follow the rules as they're written, or fall in gaps that are named.
+
+1. **A real power cut uses up a boil.** An iron pot followed README.md's plan for dal, and after a second the bus fell to 0 V for half an hour. Both sensors truly read 0, but the boil ran out, and the mains came back to a simmer of 1,200 W. The report has no status for that. NOTES.md says that a heat stage with "no supply" waits, but it only does if the caller sets the limit to 0. In a brownout to 200 V, a heat stage finished on time, at 13% of its watts.
+2. **The burst that's allowed to finish can be far over the limit, or below resonance.** A pot of 150 µH and 4 ohms is driven at 20.8 kHz for 5,000 W, which is almost the bare coil's resonance. Lifted during a burst, that slice drew 41,000 W on a limit of 5,000 W, or 97,000 W with a spoon left behind. Lifting the three simulated pots does no such thing, but swapping the griddle for the steel pot at 6,000 W drew 12,000 W, below the steel pot's resonance. The kitchen doesn't count any of these as harm. It moves pots in an instant, so real figures would be lower.
+3. **A pan that's only found now and then keeps a cold burner on.** One of 75 µH and 1.173 ohms (a Q of 10.05) drew 38 W of 3,000 W. An hour later its burner was still on, and heated the next pot at once. In a timed stage of 60 s, a pan of that Q had 57 s left after ten minutes.
+4. **A small, steady offset in the converter costs power, or loses the griddle.** README.md's table of wrong sensors has no row for it. At 60 counts either way, which is 1.5% of the range, the griddle was missed in over 99.9% of steps, and its plan stalled as in 3. At -100 counts, the iron and steel pots drew about 5,800 W of 6,500 W.
