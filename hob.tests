@@ -792,6 +792,68 @@ test "a heat stage waits out a power cut, and tells its seconds at the present g
   rig.stays_off(1, :finished)
 }
 
+// One iron pot on 5,000 W, whose plan is just this stage.
+fn Rig.with_stage(stage: Stage) -> Rig {
+  var rig = Rig.new(5_000, [(iron_pot, 0)])
+  rig.hob.follow(0, [stage])
+  rig
+}
+
+// Runs up to the last step of burner 0's only stage, and returns how many steps that took.
+fn Rig.run_stage(edit self) -> Int {
+  for steps in 1..=10_000 {
+    _ = @run(1)
+    if @shows(stage: 1, seconds_left: 0) { return steps }
+  }
+
+  panic("the stage didn't end")
+}
+
+// Runs 10,500 steps, with the bus at 0 V after step 500, and then brings the mains back.
+fn Rig.run_through_power_cut(edit self) {
+  _ = @run(500)
+  @kitchen.board.bus_volts = 0.0
+  _ = @run(10_000)
+  @kitchen.board.bus_volts = 560.0
+}
+
+test "a heat stage waits while the bus is at 0 V" {
+  var rig = Rig.with_stage(heat(5_000, 4))
+  rig.run_through_power_cut()
+  expect rig.shows(stage: 1, seconds_left: 3)
+  expect 11_999 <= 10_500 + rig.run_stage() <= 12_000
+  rig.stays_off(1, :finished)
+}
+
+test "a heat stage goes by the meter in a brownout that's too deep to be believed" {
+  var rig = Rig.with_stage(heat(5_000, 2))
+  _ = rig.run(500)
+  rig.kitchen.board.bus_volts = 200.0
+  expect 630.0 < rig.run(100)[0] < 650.0
+  expect 4_350 <= 600 + rig.run_stage() <= 4_475
+}
+
+test "a heat stage goes by its grant down to the lowest reading that's believed, and no further" {
+  volts = each(374.0, 373.0)
+  var rig = Rig.with_stage(heat(5_000, 2))
+  _ = rig.run(500)
+  rig.kitchen.board.bus_volts = volts
+  last_step = 500 + rig.run_stage()
+  expect if volts == 374.0 { last_step == 1_000 } else { last_step > 1_600 }
+}
+
+test "with a dead bus sensor, a heat stage only makes up for its slow start" {
+  var rig = Rig.with_stage(heat(5_000, 2))
+  rig.kitchen.board.stuck_bus_reading = 0
+  expect 1_001 <= rig.run_stage() <= 1_015
+}
+
+test "with a dead meter, a heat stage ends on time" {
+  var rig = Rig.with_stage(heat(5_000, 2))
+  rig.kitchen.board.is_meter_working = false
+  expect rig.run_stage() == 1_000
+}
+
 test "a plan goes on if its pot is back within the away time, and is dropped a step later" {
   var rig = Rig.with_away_time(2)
   rig.hob.follow(0, [timed(5_000, 2)])
