@@ -269,9 +269,9 @@ pub fn Hob.step(edit self) uses Coils {
   // Each plan and each count of steps away moves on by one step. Only one that finds a pot counts
   // toward a stage.
   claim @away_seconds == old @away_seconds
-  claim every number, burner in @burners {
+  claim last Coils.read_bus_volts() returned reading and every number, burner in @burners {
     has_pot = burner.load is :pot(_)
-    counted = if has_pot { some(@supply.granted(number)) } else { none }
+    counted = burner.counted(@supply.granted(number), reading)
     burner.setting.follows((old @burners)[number].setting, has_pot, @away_seconds, counted)
   }
 
@@ -324,6 +324,13 @@ spec fn Burner.is_driven_at(self, number: Size, watts: Watts) -> Bool {
   } else {
     true
   }
+}
+
+// The watts that a step counts toward this burner's stage, if it found a pot. They're its grant,
+// but no more than its report shows if the bus read under two thirds of its rating.
+spec fn Burner.counted(self, grant: Watts, bus_volts: u32) -> Watts? {
+  if @load is not :pot(_) { return none }
+  if 3 * bus_volts < 2 * @regulator.rating.bus_volts { min(@meter.watts, grant) } else { grant }
 }
 
 fn Hob.sense(edit self) {

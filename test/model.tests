@@ -1,7 +1,7 @@
 // Compares a hob with a cook who keeps the plans and the away time on paper, and works a second hob
 // by hand. The cook shares no code with plan.stet or setting.stet.
 
-import hob { Hob, Progress, Stage, StageKind, Status }
+import hob { Hob, Progress, Report, Stage, StageKind, Status }
 import hob/coils { Coils }
 import hob/kitchen { Kitchen }
 
@@ -13,8 +13,8 @@ type Card {
   by_hand: Int = 0,
   stages: List<Stage> = [],
   stage: Size = 1,
-  steps: Int = 0,    // Those of this stage that found a pot.
-  granted: Int = 0,  // The sum of their grants.
+  steps: Int = 0,  // Those of this stage that found a pot.
+  heat: Int = 0,   // The sum of the watts that they counted.
   away: Int = 0,
   when_off: Status = :off,
 }
@@ -27,7 +27,7 @@ fn Card.is_stage_over(self) -> Bool {
   stage = @stages.get(@stage - 1) else return false
   match stage.kind {
     :timed => @steps == 500 * stage.seconds
-    :heat => @granted >= stage.watts * 500 * stage.seconds
+    :heat => @heat >= stage.watts * 500 * stage.seconds
   }
 }
 
@@ -44,11 +44,20 @@ fn Card.before_step(edit self, has_pot: Bool, away_seconds: Int) {
   if @away == 500 * away_seconds { self = Card { when_off: :abandoned } }
 }
 
+fn Card.after_step(edit self, report: Report, is_bus_low: Bool) {
+  if report.load is :pot(_) { @steps += 1 }
+  @heat += if is_bus_low and report.actual < report.granted {
+    report.actual
+  } else {
+    report.granted
+  }
+}
+
 fn Card.status(self, grant: Int) -> Status {
   stage = @stages.get(@stage - 1) else return if @by_hand > 0 { :by_hand } else { @when_off }
   steps_left = match stage.kind {
     :timed => F64(500 * stage.seconds - @steps)
-    :heat => F64(stage.watts * 500 * stage.seconds - @granted)
+    :heat => F64(stage.watts * 500 * stage.seconds - @heat)
       / F64(if grant == 0 { stage.watts } else { grant })
   }
 
@@ -87,11 +96,8 @@ fn Trial.step(edit self) {
 
   @turn_the_knobs()
   with Coils = edit @twin_kitchen { @twin.step() }
-  for burner, edit card in @cards {
-    report = @twin.report(burner)
-    if report.load is :pot(_) { card.steps += 1 }
-    card.granted += report.granted
-  }
+  is_bus_low = with Coils = edit @kitchen { Coils.read_bus_volts() < 374 }
+  for burner, edit card in @cards { card.after_step(@hob.report(burner), is_bus_low) }
 
   @compare()
 }
@@ -116,6 +122,10 @@ type ShelfPlace = Int where 0 <= it < shelf.size
 type Power = Int where 0 <= it <= 7_000
 type Seconds = Int where 1 <= it <= 2
 type Steps = Int where 0 <= it <= 1_100
+type BusVolts = Int where 0 <= it <= 700
+
+// The mains, and what each sensor is stuck at, if it is.
+data Electrics { volts: BusVolts, bus_reading: BusVolts?, meter_watts: Power? }
 
 type Move =
   | place(Position, ShelfPlace)
@@ -123,6 +133,7 @@ type Move =
   | follow(Position, List<(StageKind, Power, Seconds)>)
   | set_limit(Power)
   | put_first(Position?)
+  | set_electrics(Electrics)
   | wait(Steps)
   | wait_seconds(Seconds)
 
@@ -153,6 +164,15 @@ fn Trial.make(edit self, move: Move) {
     :put_first(burner) => {
       @hob.put_first(burner)
       @first = burner
+    }
+    :set_electrics(electrics) => {
+      @kitchen.board = kitchen.Board {
+        bus_volts: F64(electrics.volts),
+        stuck_bus_reading: electrics.bus_reading.map(volts => u32(volts)),
+        stuck_meter_watts: electrics.meter_watts.map(watts => F64(watts)),
+      }
+
+      @twin_kitchen.board = @kitchen.board
     }
     :wait(steps) => for _ in 0..steps { @step() }
     :wait_seconds(seconds) => for _ in 0..500 * seconds { @step() }
