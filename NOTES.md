@@ -28,7 +28,8 @@ During a plan, a burner's request is its stage's watts.
 - A ring that's too faint, noisy or lopsided, dies or is cut short within three half cycles, or is outside about 12 to 90 kHz is reported as `unreadable`, and its coil isn't driven.
 - A burner that's on, even at rest in a plan, is *abandoned* in the step that completes the away time without a pot. A step that finds a pot, a request or an accepted plan starts that count again. A new limit, a refused plan or putting a burner first doesn't.
 - A pot that's back sooner heats again at once, and its plan goes on from where it was.
-- A timed stage counts the steps that find a pot. A heat stage adds up its grants, whatever the meter reads, and carries no excess over. So with a pot and no supply, it waits for as long as that lasts.
+- A heat stage adds up its grants, whatever the meter reads, and carries no excess over. But in a step whose bus reading is too low to be believed, it adds the power that this step's report shows, up to its grant.
+- A timed stage counts the steps that find a pot.
 - A stage's last step heats as usual, and is reported with 0 s left. The next step, pot or no pot, belongs to the next stage, or finds the burner *finished*.
 - A change of stage gives the same grants and bursts as a request made just before that step. The round over which the meter is averaged may end in another step, as it does when a pot comes or goes.
 - A plan is refused, and changes nothing, unless it has 1 to 8 stages of 1 to 86,400 s, with watts that could be requested by hand, and no heat stage of 0 W. The first fault is the one that's told.

@@ -306,10 +306,11 @@ pub fn Hob.step(edit self) uses Coils {
   claim supply.fair_level.calls.size <= 1
   claim terminates
 
-  @sense()
+  bus_volts = Coils.read_bus_volts()
+  @sense(bus_volts)
   @turns.deal(@supply, @peak_watts())
   @drive()
-  @count_step()
+  @count_step(bus_volts)
 }
 
 // If this burner has a pot, its coil was given a burst of these watts, unless none is that small.
@@ -333,7 +334,7 @@ spec fn Burner.counted(self, grant: Watts, bus_volts: u32) -> Watts? {
   if 3 * bus_volts < 2 * @regulator.rating.bus_volts { min(@meter.watts, grant) } else { grant }
 }
 
-fn Hob.sense(edit self) {
+fn Hob.sense(edit self, bus_volts: u32) {
   claim supply.fair_level.calls.size <= 1
   claim every number, burner in @burners {
     burner.setting.follows(
@@ -345,7 +346,6 @@ fn Hob.sense(edit self) {
   }
 
   round_size = slices.round_size(@supply)
-  bus_volts = Coils.read_bus_volts()
   for number in 0..@size() {
     invariant every at, burner in @burners {
       before = (old @burners)[at].setting
@@ -436,10 +436,10 @@ fn Hob.drive(edit self) {
 }
 
 // Counts this step toward the plan of each burner that has a pot.
-fn Hob.count_step(edit self) {
+fn Hob.count_step(edit self, bus_volts: u32) {
   claim every number, burner in @burners {
     has_pot = burner.load is :pot(_)
-    counted = if has_pot { some(@supply.granted(number)) } else { none }
+    counted = burner.counted(@supply.granted(number), bus_volts)
     every earlier: Setting {
       if (old @burners)[number].setting.follows(earlier, has_pot, @away_seconds, none) {
         burner.setting.follows(earlier, has_pot, @away_seconds, counted)
@@ -448,6 +448,11 @@ fn Hob.count_step(edit self) {
   }
 
   for number, edit burner in @burners {
-    if burner.load is :pot(_) { burner.setting.count_step(@supply.granted(number)) }
+    if burner.load is not :pot(_) { continue }
+
+    // Only the meter can tell a power cut from a dead bus sensor.
+    grant = @supply.granted(number)
+    is_bus_low = burner.regulator.is_too_low_to_believe(bus_volts)
+    burner.setting.count_step(if is_bus_low { min(burner.meter.watts, grant) } else { grant })
   }
 }

@@ -767,7 +767,7 @@ test "on half its watts a heat stage takes twice as long, and a timed one doesn'
   expect rig.hob.report(0).status == :finished
 }
 
-test "heat stages go by their grants, and not by the meter" {
+test "on a bus that's believed, heat stages go by their grants, and not by the meter" {
   var rig = Rig.new(3_000, [(iron_pot, 0)])
   rig.kitchen.board.is_meter_working = each(true, false)
   rig.hob.follow(0, [heat(5_000, 1), heat(1_000, 1)])
@@ -776,7 +776,7 @@ test "heat stages go by their grants, and not by the meter" {
   rig.stays_off(1, :finished)
 }
 
-test "a heat stage waits out a power cut, and tells its seconds at the present grant" {
+test "a heat stage waits out a limit of 0 W, and tells its seconds at the present grant" {
   var rig = Rig.new(6_000, [(iron_pot, 0)])
   rig.hob.follow(0, [heat(4_000, 2)])
   rig.grants_for(500, [4_000])

@@ -10,7 +10,7 @@ const max_seconds = 86_400
 
 pub type StageKind =
   | timed  // It lasts for its seconds, whatever it's granted. At 0 W it's a rest.
-  | heat   // It lasts until it has been granted its watts for its seconds, however long that takes.
+  | heat   // It lasts until it has had its watts for its seconds, however long that takes.
 
 // The numbers are plain Ints, so that one that's out of bounds is refused, and doesn't panic.
 pub data Stage { kind: StageKind, watts: Int, seconds: Int }
@@ -51,10 +51,10 @@ fn work_of(stage: ValidStage) -> Work {
   stage.seconds * steps_per_second * work_in_a_step(stage.kind, stage.watts)
 }
 
-fn work_in_a_step(kind: StageKind, grant: Watts) -> Watts {
+fn work_in_a_step(kind: StageKind, watts: Watts) -> Watts {
   match kind {
     :timed => 1
-    :heat => grant
+    :heat => watts
   }
 }
 
@@ -64,15 +64,16 @@ pub type Plan {
   size: Size,
   at: Size = 0,
   work_left: Work,
-  grants: ProofOnly<List<Watts>> = proof_only([]),  // Those of this stage's steps that found a pot.
+  // The watts that were counted in each of this stage's steps that found a pot.
+  steps: ProofOnly<List<Watts>> = proof_only([]),
 } where at < size <= max_stages
-  claim @work_left == max(shortfall(@stages[@at], @grants), 0)
+  claim @work_left == max(shortfall(@stages[@at], @steps), 0)
 
-// How far steps with these grants are from completing a stage.
-spec fn shortfall(stage: Stage, grants: [Watts]) -> Int {
+// How far steps that counted these watts are from completing a stage.
+spec fn shortfall(stage: Stage, steps: [Watts]) -> Int {
   match stage.kind {
-    :timed => stage.seconds * 500 - grants.size
-    :heat => stage.seconds * 500 * stage.watts - grants.sum()
+    :timed => stage.seconds * 500 - steps.size
+    :heat => stage.seconds * 500 * stage.watts - steps.sum()
   }
 }
 
@@ -85,20 +86,20 @@ pub spec fn is_within_bounds(stages: [Stage]) -> Bool {
 }
 
 pub spec fn Plan.is_start_of(self, stages: [Stage]) -> Bool {
-  @stages[..@size] == stages and @at == 0 and @grants.size == 0
+  @stages[..@size] == stages and @at == 0 and @steps.size == 0
 }
 
-spec fn Plan.is_stage_complete(self) -> Bool { shortfall(@stages[@at], @grants) <= 0 }
+spec fn Plan.is_stage_complete(self) -> Bool { shortfall(@stages[@at], @steps) <= 0 }
 
 pub spec fn Plan.is_complete(self) -> Bool { @is_stage_complete() and @at == @size - 1 }
 
-// This is `earlier` in the next step, once that step's grant has been counted, if it's given.
+// This is `earlier` in the next step, once that step's watts have been counted, if they're given.
 pub spec fn Plan.follows(self, earlier: Plan, counted: Watts?) -> Bool {
-  so_far = if earlier.is_stage_complete() { [] } else { earlier.grants }
+  so_far = if earlier.is_stage_complete() { [] } else { earlier.steps }
   @stages == earlier.stages
     and @size == earlier.size
     and @at == earlier.at + (if earlier.is_stage_complete() { 1 } else { 0 })
-    and @grants == if counted is some(grant) { so_far + [grant] } else { so_far }
+    and @steps == if counted is some(watts) { so_far + [watts] } else { so_far }
 }
 
 pub fn Plan.new(stages: [Stage]) -> Plan fails Refusal {
@@ -129,13 +130,14 @@ pub fn Plan.move_on(edit self) {
   if @work_left > 0 or @is_over() { return }
   @at += 1
   @work_left = work_of(@stages[@at])
-  @grants = proof_only([])
+  @steps = proof_only([])
 }
 
-// Counts a step that found a pot. Any excess in a stage's last step is dropped.
-pub fn Plan.count_step(edit self, grant: Watts) {
-  @work_left = max(@work_left - work_in_a_step(@stage().kind, grant), 0)
-  @grants = proof_only(@grants + [grant])
+// Counts a step that found a pot, and gave it these watts. Any excess in a stage's last step is
+// dropped.
+pub fn Plan.count_step(edit self, watts: Watts) {
+  @work_left = max(@work_left - work_in_a_step(@stage().kind, watts), 0)
+  @steps = proof_only(@steps + [watts])
 }
 
 pub data Progress {
@@ -146,7 +148,7 @@ pub data Progress {
 // This supposes that the grant goes on, or the stage's own watts if it's nothing.
 pub fn Plan.progress(self, grant: Watts) -> Progress {
   spec stage = @stages[@at]
-  spec left = max(shortfall(stage, @grants), 0)
+  spec left = max(shortfall(stage, @steps), 0)
   spec per_second = 500
     * if stage.kind is :timed { 1 } else if grant == 0 { stage.watts } else { grant }
 

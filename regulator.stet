@@ -71,13 +71,18 @@ pub fn Regulator.reset(edit self) {
   @unmetered = none
 }
 
+// Whether this reading of the bus is under two thirds of its rating.
+pub fn Regulator.is_too_low_to_believe(self, reading: u32) -> Bool {
+  3 * Int(reading) < 2 * @rating.bus_volts
+}
+
 // Plans for this reading of the bus from now on.
 pub fn Regulator.set_bus_volts(edit self, reading: u32) {
   claim @is_set_for(reading)
 
   // Believing a dead sensor would run the coil up to full power.
   rated = @rating.bus_volts
-  @volts = if 3 * Int(reading) < 2 * rated { rated } else { min(Int(reading), 2 * rated) }
+  @volts = if @is_too_low_to_believe(reading) { rated } else { min(Int(reading), 2 * rated) }
   @correction = min(@correction, max_correction(@rating, @volts))
 }
 

@@ -56,7 +56,7 @@ pub spec fn Setting.is_start_of(self, stages: [Stage]) -> Bool {
   @mode is :following(plan) and plan.is_start_of(stages) and @steps_away == 0
 }
 
-// This is `earlier` in the next step, once that step's grant has been counted, if it's given.
+// This is `earlier` in the next step, once that step's watts have been counted, if they're given.
 pub spec fn Setting.follows(
   self,
   earlier: Setting,
@@ -96,6 +96,6 @@ pub fn Setting.begin_step(edit self, has_pot: Bool, away_seconds: AwaySeconds) {
 
 // Counts a step that found a pot toward the plan, if there is one. The request stays as it is until
 // the next step begins.
-pub fn Setting.count_step(edit self, grant: Watts) {
-  if edit @mode is :following(plan) { plan.count_step(grant) }
+pub fn Setting.count_step(edit self, watts: Watts) {
+  if edit @mode is :following(plan) { plan.count_step(watts) }
 }
