@@ -854,6 +854,61 @@ test "with a dead meter, a heat stage ends on time" {
   expect rig.run_stage() == 1_000
 }
 
+test "a timed stage waits while the bus is at 0 V" {
+  var rig = Rig.with_stage(timed(1_200, 2))
+  rig.run_through_power_cut()
+  expect rig.shows(stage: 1, seconds_left: 1)
+  expect 10_500 + rig.run_stage() == 10_999
+  rig.stays_off(1, :finished)
+}
+
+test "a rest counts on while the bus is at 0 V" {
+  var rig = Rig.with_stage(timed(0, 2))
+  _ = rig.run(500)
+  rig.kitchen.board.bus_volts = 0.0
+  expect 500 + rig.run_stage() == 1_000
+  rig.stays_off(1, :finished)
+}
+
+test "a timed stage waits while a first burner has the whole supply" {
+  var rig = Rig.iron_pots(5_000, [7_000, 0])
+  rig.hob.put_first(0)
+  rig.hob.follow(1, [timed(3_000, 2)])
+  rig.grants_for(5_000, [5_000, 0])
+  expect rig.hob.report(1).status == :following(Progress { stage: 1, seconds_left: 2 })
+
+  rig.hob.request(0, 0)
+  rig.grants_for(1_000, [0, 3_000])
+  rig.grants_for(1, [0, 0])
+  expect rig.hob.report(1).status == :finished
+}
+
+test "a timed stage waits out a limit of 0 W" {
+  var rig = Rig.with_stage(timed(3_000, 2))
+  rig.hob.set_limit(0)
+  rig.grants_for(5_000, [0])
+  expect rig.shows(stage: 1, seconds_left: 2)
+
+  rig.hob.set_limit(5_000)
+  rig.grants_for(1_000, [3_000])
+  rig.stays_off(1, :finished)
+}
+
+test "a timed stage ends on time in a brownout, or with a dead meter" {
+  var rig = Rig.with_stage(timed(1_200, 2))
+  _ = rig.run(500)
+  rig.kitchen.board =
+    each(kitchen.Board { bus_volts: 200.0 }, kitchen.Board { is_meter_working: false })
+  expect 500 + rig.run_stage() == 1_000
+}
+
+test "with both sensors dead, a stage above 0 W doesn't move, and its pot is still heated" {
+  var rig = Rig.with_stage(each(heat(3_000, 2), timed(3_000, 2)))
+  rig.kitchen.board = kitchen.Board { stuck_bus_reading: 0, is_meter_working: false }
+  expect 2_340.0 < rig.run(5_000)[0] < 2_460.0
+  expect rig.shows(stage: 1, seconds_left: 2)
+}
+
 test "a plan goes on if its pot is back within the away time, and is dropped a step later" {
   var rig = Rig.with_away_time(2)
   rig.hob.follow(0, [timed(5_000, 2)])
