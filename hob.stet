@@ -275,6 +275,16 @@ pub fn Hob.step(edit self) uses Coils {
     burner.setting.follows((old @burners)[number].setting, has_pot, @away_seconds, counted)
   }
 
+  // Food that isn't being heated never counts as cooking. A stage above 0 W gets no nearer its end
+  // while it's granted nothing, or while both sensors say that the power is off.
+  claim last Coils.read_bus_volts() returned reading and every number, burner in @burners {
+    report = @report(number)
+    is_cold = report.granted == 0 or (reading == 0 and report.actual == 0)
+    if report.requested > 0 and is_cold {
+      burner.setting.has_waited_since((old @burners)[number].setting)
+    }
+  }
+
   // No step switches a burner on, or abandons one that has its pot.
   claim every burner in 0..@size() {
     before = (old self).report(burner).status

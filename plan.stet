@@ -102,6 +102,12 @@ pub spec fn Plan.follows(self, earlier: Plan, counted: Watts?) -> Bool {
     and @steps == if counted is some(watts) { so_far + [watts] } else { so_far }
 }
 
+// No stage is nearer its end than in `earlier`, though one that was complete may have been left.
+pub spec fn Plan.has_waited_since(self, earlier: Plan) -> Bool {
+  if @at == earlier.at { return @work_left == earlier.work_left }
+  earlier.work_left == 0 and @at == earlier.at + 1 and @work_left == work_of(@stages[@at])
+}
+
 pub fn Plan.new(stages: [Stage]) -> Plan fails Refusal {
   claim succeeds == is_within_bounds(stages)
   claim if succeeds { result.is_start_of(stages) }

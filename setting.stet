@@ -77,6 +77,12 @@ pub spec fn Setting.follows(
     }
 }
 
+// If it's following a plan, that has only waited since `earlier`.
+pub spec fn Setting.has_waited_since(self, earlier: Setting) -> Bool {
+  :following(plan) = @mode else return true
+  earlier.mode is :following(before) and plan.has_waited_since(before)
+}
+
 // Settles this step's request, so it comes before the supply is shared out.
 pub fn Setting.begin_step(edit self, has_pot: Bool, away_seconds: AwaySeconds) {
   claim @follows(old self, has_pot, away_seconds, none)

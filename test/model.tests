@@ -13,8 +13,8 @@ type Card {
   by_hand: Int = 0,
   stages: List<Stage> = [],
   stage: Size = 1,
-  steps: Int = 0,  // Those of this stage that found a pot.
-  heat: Int = 0,   // The sum of the watts that they counted.
+  steps: Int = 0,  // Those that count if this stage is timed.
+  heat: Int = 0,   // The sum of the watts that count if it's a heat stage.
   away: Int = 0,
   when_off: Status = :off,
 }
@@ -45,7 +45,8 @@ fn Card.before_step(edit self, has_pot: Bool, away_seconds: Int) {
 }
 
 fn Card.after_step(edit self, report: Report, is_bus_low: Bool) {
-  if report.load is :pot(_) { @steps += 1 }
+  is_cold = report.granted == 0 or (is_bus_low and report.actual == 0)
+  if report.load is :pot(_) and (@request() == 0 or not is_cold) { @steps += 1 }
   @heat += if is_bus_low and report.actual < report.granted {
     report.actual
   } else {
