@@ -22,6 +22,7 @@ During a plan, a burner's request is its stage's watts.
 10. A burner that has switched itself off gets no heat until I give it a new request or plan, whatever is put on it.
 11. Putting my burner first never lowers its grant.
 12. While no burner is first, all the pots share the whole supply alike, with the grants and bursts of a hob that can't put one first.
+13. A stage above 0 W never moves nearer its end in a step that grants it nothing.
 
 ## Other rules that a user would notice
 - A suitable pot is one that brings the coil's Q down to 10 or less. Aluminum doesn't, and stays cold. The line is on the measured Q, so a pan between 9.7 and 10.2 may go either way, and so may one from 9 up if it rings above 40 kHz.
@@ -29,7 +30,8 @@ During a plan, a burner's request is its stage's watts.
 - A burner that's on, even at rest in a plan, is *abandoned* in the step that completes the away time without a pot. A step that finds a pot, a request or an accepted plan starts that count again. A new limit, a refused plan or putting a burner first doesn't.
 - A pot that's back sooner heats again at once, and its plan goes on from where it was.
 - A heat stage adds up its grants, whatever the meter reads, and carries no excess over. But in a step whose bus reading is too low to be believed, it adds the power that this step's report shows, up to its grant.
-- A timed stage counts the steps that find a pot.
+- A timed stage counts the steps that find a pot. Unless it's a rest, it leaves out those that grant it nothing, and those with such a low reading whose report shows 0 W.
+- A stage waits for as long as that lasts, and its burner stays on.
 - A stage's last step heats as usual, and is reported with 0 s left. The next step, pot or no pot, belongs to the next stage, or finds the burner *finished*.
 - A change of stage gives the same grants and bursts as a request made just before that step. The round over which the meter is averaged may end in another step, as it does when a pot comes or goes.
 - A plan is refused, and changes nothing, unless it has 1 to 8 stages of 1 to 86,400 s, with watts that could be requested by hand, and no heat stage of 0 W. The first fault is the one that's told.

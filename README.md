@@ -51,10 +51,10 @@ fn start_dal(edit cooker: Hob, burner: Size) {
 }
 ```
 
-- A `:timed` stage lasts for its seconds, whatever it's granted. At 0 W it's a rest.
+- A `:timed` stage lasts for its seconds, however little it's granted, but waits while it's granted nothing. At 0 W it's a rest, which needs no supply.
 - A `:heat` stage lasts until its grants add up to its watts for its seconds. It can't be of 0 W.
 
-A bus reading under two thirds of the rated voltage may be a power cut or a dead sensor, so the meter decides. In such a step, a heat stage counts the power that the step's report shows, up to its grant. **With both sensors dead, a heat stage never ends,** and its pot is still heated.
+A bus reading under two thirds of the rated voltage may be a power cut or a dead sensor, so the meter decides. In such a step, a heat stage counts the power that the step's report shows, up to its grant, and a timed stage above 0 W waits if that's 0 W. **With both sensors dead, a stage above 0 W never ends,** and its pot is still heated.
 
 A stage has 1 to 86,400 seconds, of 500 steps each, and only steps that find a pot count. Its watts are the burner's request. A new plan or any `request` replaces a plan at once. If a plan is out of bounds, `follow` fails with a `Refusal` that says why, and changes nothing.
 
@@ -139,7 +139,8 @@ These watts are worked out by the circuit's equation, for the pot as it was meas
 **Plans and switching off** (hob.stet, setting.stet and plan.stet)
 - A burner that's off, finished or abandoned stays so and gets no burst, through any step or change of limit, and whatever another burner is told.
 - A plan is accepted just when it's within the bounds, and then starts at once from its first stage. One that's refused changes nothing.
-- Only steps that find a pot count toward a stage. A step's watts are its grant, but no more than its report shows if the bus read under two thirds of its rating. A timed stage is complete after 500 of them for each of its seconds, and a heat stage once their watts add up to its watts × its seconds × 500. The next step, pot or no pot, starts the next stage from nothing, or finishes the burner.
+- Only steps that find a pot count toward a stage. A step's watts are its grant, but no more than its report shows if the bus read under two thirds of its rating. A timed stage is complete after 500 steps for each of its seconds, leaving out those of 0 W unless it's a rest. A heat stage is complete once their watts add up to its watts × its seconds × 500. The next step, pot or no pot, starts the next stage from nothing, or finishes the burner.
+- A stage above 0 W gets no nearer its end in a step that grants it nothing, or in which the bus reads 0 V and its report shows 0 W.
 - A burner that's on is abandoned in the step that completes the away time without a pot, and in no other. A pot, a request or an accepted plan starts that count again.
 - A plan works out its stage's number and its seconds left exactly, for any grant, and the seconds are 0 only once the stage is complete.
 

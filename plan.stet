@@ -9,7 +9,7 @@ const max_stages = 8
 const max_seconds = 86_400
 
 pub type StageKind =
-  | timed  // It lasts for its seconds, whatever it's granted. At 0 W it's a rest.
+  | timed  // It lasts for its seconds, but waits while it gets no heat. At 0 W it's a rest.
   | heat   // It lasts until it has had its watts for its seconds, however long that takes.
 
 // The numbers are plain Ints, so that one that's out of bounds is refused, and doesn't panic.
@@ -48,12 +48,12 @@ type ValidStage = Stage where it.fault(0) is none
 type Work = Int where 0 <= it < (1 << 32) * max_seconds * steps_per_second
 
 fn work_of(stage: ValidStage) -> Work {
-  stage.seconds * steps_per_second * work_in_a_step(stage.kind, stage.watts)
+  stage.seconds * steps_per_second * work_in_a_step(stage, stage.watts)
 }
 
-fn work_in_a_step(kind: StageKind, watts: Watts) -> Watts {
-  match kind {
-    :timed => 1
+fn work_in_a_step(stage: Stage, watts: Watts) -> Watts {
+  match stage.kind {
+    :timed => if stage.watts > 0 and watts == 0 { 0 } else { 1 }
     :heat => watts
   }
 }
@@ -72,7 +72,8 @@ pub type Plan {
 // How far steps that counted these watts are from completing a stage.
 spec fn shortfall(stage: Stage, steps: [Watts]) -> Int {
   match stage.kind {
-    :timed => stage.seconds * 500 - steps.size
+    :timed if stage.watts == 0 => stage.seconds * 500 - steps.size
+    :timed => stage.seconds * 500 - steps.count(watts => watts > 0)
     :heat => stage.seconds * 500 * stage.watts - steps.sum()
   }
 }
@@ -142,7 +143,7 @@ pub fn Plan.move_on(edit self) {
 // Counts a step that found a pot, and gave it these watts. Any excess in a stage's last step is
 // dropped.
 pub fn Plan.count_step(edit self, watts: Watts) {
-  @work_left = max(@work_left - work_in_a_step(@stage().kind, watts), 0)
+  @work_left = max(@work_left - work_in_a_step(@stage(), watts), 0)
   @steps = proof_only(@steps + [watts])
 }
 
@@ -162,6 +163,6 @@ pub fn Plan.progress(self, grant: Watts) -> Progress {
   claim (result.seconds_left - 1) * per_second < left <= result.seconds_left * per_second
   claim (result.seconds_left == 0) == @is_stage_complete()
 
-  pace = work_in_a_step(@stage().kind, if grant > 0 { grant } else { @watts() })
+  pace = work_in_a_step(@stage(), if grant > 0 { grant } else { @watts() })
   Progress { stage: @at + 1, seconds_left: @work_left.ceil_div(pace * steps_per_second) }
 }
