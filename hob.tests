@@ -104,6 +104,39 @@ test "what isn't a pot is granted nothing, and stays cold" {
   expect rig.hob.report(0) is Report { load: :no_pot, requested: 5_000, granted: 0, .. }
 }
 
+// One burner that asks for 3,000 W, on a board whose capacitor is just as it's rated.
+fn Rig.with_capacitor(nanofarads: Int, cookware: kitchen.Cookware) -> Rig {
+  var rig = Rig {
+    hob: Hob.new(1, 5_000, Rating { nanofarads }),
+    kitchen: Kitchen.new(1, kitchen.Board { nanofarads: F64(nanofarads) }),
+  }
+
+  rig.kitchen.place(0, cookware)
+  rig.hob.request(0, 3_000)
+  rig
+}
+
+test "a rating over 2,000 nF is out of range" {
+  nanofarads = each(2_001, 3_000, 10_001)
+  sim.allow_panics(1)
+  expect tasks.isolated(() => {
+    _ = Rig.with_capacitor(nanofarads, aluminum_pot)
+  }) fails tasks.StopReport { reason: :panic, .. }
+}
+
+test "on a rating of 2,000 nF, what isn't a pot stays cold" {
+  var rig = Rig.with_capacitor(2_000, each(aluminum_pot, spoon, bare_coil))
+  rig.kitchen.board.noise_counts = each(4, 16)
+  rig.grants_for(1_000, [0])
+}
+
+test "on a rating of 2,000 nF, an iron pot gets its request" {
+  var rig = Rig.with_capacitor(2_000, iron_pot)
+  rig.kitchen.board.noise_counts = each(4, 16)
+  _ = rig.run(500)
+  expect 2_970.0 < rig.run(500)[0] < 3_030.0
+}
+
 test "a pan whose Q is just under 10 is heated, and one that's just over stays cold" {
   // At resonance, 54 µH and 540 nF have a reactance of 10 ohms.
   under = kitchen.Cookware { microhenries: 54.0, ohms: 1.03, is_suitable: true }
