@@ -137,6 +137,17 @@ test "on a rating of 2,000 nF, an iron pot gets its request" {
   expect 2_970.0 < rig.run(500)[0] < 3_030.0
 }
 
+test "what isn't a pot stays cold on every rating that's accepted" {
+  cookware = each(aluminum_pot, spoon, bare_coil)
+  noise_counts = each(4, 16)
+  for nanofarads in 0..1_000_000 {
+    if coils.Nanofarads.of(nanofarads) is none { continue }
+    var rig = Rig.with_capacitor(nanofarads, cookware)
+    rig.kitchen.board.noise_counts = u8(noise_counts)
+    rig.grants_for(10, [0])
+  }
+}
+
 test "a pan whose Q is just under 10 is heated, and one that's just over stays cold" {
   // At resonance, 54 µH and 540 nF have a reactance of 10 ohms.
   under = kitchen.Cookware { microhenries: 54.0, ohms: 1.03, is_suitable: true }

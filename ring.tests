@@ -25,8 +25,9 @@ fn cookware_with(hertz: Int, q: F64) -> Cookware {
   Cookware { microhenries: reactance / omega * 1e6, ohms: reactance / q, is_suitable: q <= 10.0 }
 }
 
-fn flawed_ring(cookware: Cookware, flaws: Flaws, seed: Int) -> Ring {
-  var ring = ring_of(cookware, seed, flaws.noise)
+fn flawed_ring(cookware: Cookware, flaws: Flaws, seed: Int, board: Board = Board {}) -> Ring {
+  var rng = random.new(seed)
+  var ring = Board { ..board, noise_counts: flaws.noise }.ring(cookware, edit rng)
   if flaws.spike is some((at, counts)) { ring[at] += i16(counts) }
   for edit sample in ring {
     sample = i16((Int(sample) * (flaws.gain else 100) / 100 + flaws.offset).clamp(-2_048, 2_047))
@@ -148,7 +149,7 @@ test "a spoon's faint ring is unreadable if it's cut short too gently to look li
 }
 
 test "wherever a ring stops, and however faint it is, it doesn't make a pot of what isn't one" {
-  board = Board { nanofarads: each(330.0, 540.0, 1_500.0) }
+  board = Board { nanofarads: each(330.0, 540.0, 1_500.0, 2_000.0) }
   cookware = each(spoon, aluminum_pot, bare_coil)
   offset = each(-20, 0, 3, 4)
   var rng = random.new(0)
@@ -170,6 +171,20 @@ test "no mix of noise, offset and gain makes a spoon a pot, or uses up the margi
         ring = flawed_ring(cookware, Flaws { noise, offset, gain, spike: none }, offset)
         expect cookware.is_suitable or recognize(ring) is not :pot(_)
         expect is_margin_enough(cookware, ring)
+      }
+    }
+  }
+}
+
+test "a poor converter doesn't make a pot of what isn't one, on any rating that's accepted" {
+  cookware = each(spoon, aluminum_pot, bare_coil)
+  for nanofarads in 0..1_000_000 by 50 {
+    if coils.Nanofarads.of(nanofarads) is none { continue }
+    board = Board { nanofarads: F64(nanofarads) }
+    for offset in -400..=400 by 20 {
+      for gain in [30, 50, 100, 130, 300] {
+        flaws = Flaws { noise: 16, offset, gain, spike: none }
+        expect recognize(flawed_ring(cookware, flaws, nanofarads + offset, board)) is not :pot(_)
       }
     }
   }
