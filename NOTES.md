@@ -23,6 +23,7 @@ During a plan, a burner's request is its stage's watts.
 11. Putting my burner first never lowers its grant.
 12. While no burner is first, all the pots share the whole supply alike, with the grants and bursts of a hob that can't put one first.
 13. A stage above 0 W never moves nearer its end in a step that grants it nothing.
+14. The simulated aluminum pot, spoon and bare coil stay cold on every rating that's accepted.
 
 ## Other rules that a user would notice
 - A suitable pot is one that brings the coil's Q down to 10 or less. Aluminum doesn't, and stays cold. The line is on the measured Q, so a pan between 9.7 and 10.2 may go either way, and so may one from 9 up if it rings above 40 kHz.

@@ -38,6 +38,8 @@ fn main() {
 
 `Kitchen` simulates the coils. For others, implement the four operations of `Coils` (coils.stet), and give `Hob.new` your inverter's `Rating`. All of a step's pings have to fit in 200 µs, so real coils would have to be pinged together.
 
+A rating's capacitor is from 10 to **2,000 nF**, and one that's out of range panics. That limit is for the simulated coils, on which a much larger one would have the aluminum pot heated. Other coils may need a lower limit. A rating that's accepted needn't suit every pot: the griddle is lost above about 1,100 nF.
+
 ### Plans
 A burner can follow a plan of one to eight stages, and then switch itself off. This dal boils hard for half an hour, or longer on a short supply, and then simmers for two hours:
 
@@ -153,7 +155,7 @@ Two things are only tested: that a report shows the right status, stage and seco
 
 ## What's only tested
 These are tested against the simulation, and never on real hardware:
-- **Telling a pot from a spoon,** an aluminum pot or a bare coil. None of those is taken for a pot with noise, an offset or the wrong gain in the converter, or if its ring is cut short. A pot is still found through 16 counts of noise, or at 50% to 130% of the gain. Catching a lifted pot in the next step rests on this. The gain has to be steady during a ring, since a drop of a fifth can pass for a pot's damping, and give a spoon or an aluminum pot a burst.
+- **Telling a pot from a spoon,** an aluminum pot or a bare coil. They stay cold on every rating that's accepted. None of those is taken for a pot with noise, an offset or the wrong gain in the converter, or if its ring is cut short. A pot is still found through 16 counts of noise, or at 50% to 130% of the gain. Catching a lifted pot in the next step rests on this. The gain has to be steady during a ring, since a drop of a fifth can pass for a pot's damping, and give a spoon or an aluminum pot a burst.
 - **Where the line falls.** With the usual noise, a true Q of 10.2 is no pot. A Q of 9.7 is a pot from 12 to 40 kHz, and a Q of 9 is up to 90 kHz. The lines that make a ring `unreadable` are tested on each side too.
 - **The measurement.** For the three simulated pots it's within 1% of the true resonance, and for a Q of 1.5 to 9 at 13 to 88 kHz it's within 2%. Heavily damped pots are the hardest, and are under 5% low with an offset, the wrong gain and 16 counts of noise. For generated cookware and a worse converter, no case has been found that uses up the 10% margin.
 - **True power.** The three simulated pots start at about 80% of their grants, and reach 97% in 50 steps, if they can take that much. After 100 rounds they average within 1%, on a bus of 480 to 615 V, and an iron pot does at 400 V too. A tiny grant may be a further 0.2 W off. A pot that resonates much higher has coarser steps at low power, and may settle further under its grant.

@@ -28,7 +28,9 @@ pub data Burst { hertz: Hertz, micros: BurstMicros }
 
 // These ranges keep the control step's fixed-point products within 64 bits.
 pub type Volts = Int where 12 <= it <= 1_000
-pub type Nanofarads = Int where 10 <= it <= 10_000
+
+// A larger capacitor also lowers every Q, until aluminum passes for a pot on the simulated coils.
+pub type Nanofarads = Int where 10 <= it <= 2_000
 
 // The half-bridge inverter that each coil has, as its data sheet gives it. The default runs on
 // rectified 400 V three-phase mains.
