@@ -65,6 +65,40 @@ test "a pot is still found with a gain of 50% to 130%" {
   }
 }
 
+// The simulated converter.
+const usual = Flaws { noise: 4, offset: 0, gain: none, spike: none }
+
+// Each has a Q of 9. They ring at 40 and 88 kHz.
+const light_pot = Cookware { microhenries: 29.3, ohms: 0.82, is_suitable: true }
+const shrill_pot = Cookware { microhenries: 6.06, ohms: 0.372, is_suitable: true }
+
+// How many of 1,000 pings don't find this pot.
+fn misses(cookware: Cookware, flaws: Flaws) -> Int {
+  List
+    .filled_by(1_000, seed => recognize(flawed_ring(cookware, flaws, seed)))
+    .count(load => load is not :pot(_))
+}
+
+test "a light pot is always found at 50% of the gain, and at 120%" {
+  expect misses(light_pot, Flaws { ..usual, gain: each(50, 120) }) == 0
+}
+
+test "the simulated pots are always found at 130%, through 16 counts, or 40 counts off" {
+  cookware = each(iron_pot, steel_pot, iron_griddle)
+  expect misses(cookware, Flaws { ..usual, gain: 130 }) == 0
+  expect misses(cookware, Flaws { ..usual, noise: 16 }) == 0
+  for offset in [-40, 40] { expect misses(cookware, Flaws { ..usual, offset }) == 0 }
+}
+
+test "pots are found wherever the README gives no warning" {
+  (cookware, flaws) = each(
+    (light_pot, Flaws { ..usual, gain: 130 }),
+    (shrill_pot, Flaws { ..usual, noise: 16 }),
+    (iron_griddle, Flaws { ..usual, offset: 60 }),
+  )
+  expect misses(cookware, flaws) == 0
+}
+
 test "a spoon, an aluminum pot and a bare coil are no pot" {
   cookware = each(spoon, aluminum_pot, bare_coil)
   for seed in 0..500 { expect recognize(ring_of(cookware, seed, 16)) == :no_pot }
