@@ -99,6 +99,81 @@ test "pots are found wherever the README gives no warning" {
   expect misses(cookware, flaws) == 0
 }
 
+// How poor the README lets a converter be, in one way at a time.
+data Limits { min_gain: GainPercent, max_gain: GainPercent, noise: u8, offset: Counts }
+
+const for_simulated_pots = Limits { min_gain: 50, max_gain: 130, noise: 16, offset: 60 }
+const for_any_pot = Limits { min_gain: 50, max_gain: 130, noise: 16, offset: 60 }
+
+fn Limits.edges(self) -> List<Flaws> {
+  [
+    Flaws { ..usual, gain: @min_gain },
+    Flaws { ..usual, gain: @max_gain },
+    Flaws { ..usual, noise: @noise },
+    Flaws { ..usual, offset: @offset },
+    Flaws { ..usual, offset: -@offset },
+  ]
+}
+
+fn Limits.all_within(self) -> List<Flaws> {
+  var all = List<Flaws>()
+  for gain in @min_gain..=@max_gain { all.push(Flaws { ..usual, gain }) }
+  for noise in 0..=@noise { all.push(Flaws { ..usual, noise: u8(noise) }) }
+  for offset in -@offset..=@offset { all.push(Flaws { ..usual, offset }) }
+  all
+}
+
+// Random noise seldom does its worst, so these rings have all of it in each sample. It's steady,
+// which makes a ring lopsided, or alternates, which makes it rough, or turns over after the first
+// cycle, which hides its fading.
+fn rings_with_worst_noise(cookware: Cookware, flaws: Flaws, board: Board = Board {}) -> List<Ring> {
+  quiet = flawed_ring(cookware, Flaws { ..flaws, noise: 0 }, 0, board)
+  cycle = F64(coils.samples_per_second) / board.resonance(cookware)
+
+  var rings = List.filled(6, quiet)
+  for at in 0..ring_size {
+    for shape, is_up in [true, at % 2 == 0, F64(at) < cycle] {
+      error = if is_up { Int(flaws.noise) } else { -Int(flaws.noise) }
+      rings[2 * shape][at] = i16((quiet[at] + error).clamp(-2_048, 2_047))
+      rings[2 * shape + 1][at] = i16((quiet[at] - error).clamp(-2_048, 2_047))
+    }
+  }
+
+  rings
+}
+
+fn is_surely_found(cookware: Cookware, flaws: Flaws, seed: Int) -> Bool {
+  recognize(flawed_ring(cookware, flaws, seed)) is :pot(_)
+    and rings_with_worst_noise(cookware, flaws).all(ring => recognize(ring) is :pot(_))
+}
+
+test "the simulated pots are found everywhere within their limits" {
+  cookware = each(iron_pot, steel_pot, iron_griddle)
+  for seed, flaws in for_simulated_pots.all_within() {
+    expect is_surely_found(cookware, flaws, seed)
+  }
+}
+
+test "pots of every promised resonance and Q are found at each of their limits" {
+  flaws = each(for_any_pot.edges())
+  q = each(1.5, 2.0, 3.0, 5.0, 7.0, 8.0, 9.0)
+  for hertz in 13_000..=88_000 by 100 {
+    expect is_surely_found(cookware_with(hertz, q), flaws, hertz)
+  }
+}
+
+type PromisedHertz = Int where 13_000 <= it <= 88_000
+type HundredthsOfQ = Int where 150 <= it <= 900
+
+test "any such pot is found everywhere within those limits" (
+  hertz: PromisedHertz,
+  hundredths: HundredthsOfQ,
+  seed: Int,
+) {
+  cookware = cookware_with(hertz, F64(hundredths) / 100.0)
+  for flaws in for_any_pot.all_within() { expect is_surely_found(cookware, flaws, seed) }
+}
+
 test "a spoon, an aluminum pot and a bare coil are no pot" {
   cookware = each(spoon, aluminum_pot, bare_coil)
   for seed in 0..500 { expect recognize(ring_of(cookware, seed, 16)) == :no_pot }
