@@ -26,7 +26,7 @@ During a plan, a burner's request is its stage's watts.
 14. The simulated aluminum pot, spoon and bare coil stay cold on every rating that's accepted.
 
 ## Other rules that a user would notice
-- A suitable pot is one that brings the coil's Q down to 10 or less. Aluminum doesn't, and stays cold. The line is on the measured Q, so a pan between 9.7 and 10.2 may go either way, and so may one from 9 up if it rings above 40 kHz.
+- A suitable pot is one that brings the coil's Q down to 10 or less. Aluminum doesn't, and stays cold. The line is on the measured Q, so a pan between 9.7 and 10.2 may go either way, and so may one from 9 up if it rings above 40 kHz. README.md says which pots are found in every step, and with how poor a converter.
 - A ring that's too faint, noisy or lopsided, dies or is cut short within three half cycles, or is outside about 12 to 90 kHz is reported as `unreadable`, and its coil isn't driven.
 - A burner that's on, even at rest in a plan, is *abandoned* in the step that completes the away time without a pot. A step that finds a pot, a request or an accepted plan starts that count again. A new limit, a refused plan or putting a burner first doesn't.
 - A pot that's back sooner heats again at once, and its plan goes on from where it was.

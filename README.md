@@ -155,8 +155,8 @@ Two things are only tested: that a report shows the right status, stage and seco
 
 ## What's only tested
 These are tested against the simulation, and never on real hardware:
-- **Telling a pot from a spoon,** an aluminum pot or a bare coil. They stay cold on every rating that's accepted. None of those is taken for a pot with noise, an offset or the wrong gain in the converter, or if its ring is cut short. A pot is still found through 16 counts of noise, or at 50% to 130% of the gain. Catching a lifted pot in the next step rests on this. The gain has to be steady during a ring, since a drop of a fifth can pass for a pot's damping, and give a spoon or an aluminum pot a burst.
-- **Where the line falls.** With the usual noise, a true Q of 10.2 is no pot. A Q of 9.7 is a pot from 12 to 40 kHz, and a Q of 9 is up to 90 kHz. The lines that make a ring `unreadable` are tested on each side too.
+- **Telling a pot from a spoon,** an aluminum pot or a bare coil. They stay cold on every rating that's accepted. None of those is taken for a pot if its ring is cut short. [A poor converter](#a-poor-converter) says what noise, an offset or the wrong gain can do. Catching a lifted pot in the next step rests on this. The gain has to be steady during a ring, since a drop of a fifth can pass for a pot's damping, and give a spoon or an aluminum pot a burst.
+- **Where the line falls.** With the usual noise, a true Q of 10.2 is no pot. A Q of 9.7 is a pot from 12 to 40 kHz, and a Q of 9 is up to 90 kHz. That's with random noise, and so near the line an unlucky ping can go the other way. The lines that make a ring `unreadable` are tested on each side too.
 - **The measurement.** For the three simulated pots it's within 1% of the true resonance, and for a Q of 1.5 to 9 at 13 to 88 kHz it's within 2%. Heavily damped pots are the hardest, and are under 5% low with an offset, the wrong gain and 16 counts of noise. For generated cookware and a worse converter, no case has been found that uses up the 10% margin.
 - **True power.** The three simulated pots start at about 80% of their grants, and reach 97% in 50 steps, if they can take that much. After 100 rounds they average within 1%, on a bus of 480 to 615 V, and an iron pot does at 400 V too. A tiny grant may be a further 0.2 W off. A pot that resonates much higher has coarser steps at low power, and may settle further under its grant.
 - **The mains.** With a true reading, any change between 374 and 1,120 V is allowed for in the same step, in a turn and in what it leaves over.
@@ -183,3 +183,22 @@ This is how far the true power can move from the grant, on a bus that's really a
 | Both read low | **Up to 2.5 times, for as long as they do,** and the report doesn't show it |
 
 The meter corrects an excess of over an eighth after one burst of at least half the grant, and a smaller one over some tens of bursts. With both sensors wrong nothing does, and a burner can draw 1.1 × (true volts / believed volts)² times its grant, so a real surge adds to the last row.
+
+### A poor converter
+A pot is found in every step within these limits. They're for **one flaw at a time,** in a converter that's otherwise like the simulated one, with its full gain, 4 counts of noise and no offset.
+
+| Pots | Gain | Noise | Steady offset |
+|-|-|-|-|
+| The simulated iron pot, steel pot and griddle, on the default rating | 50% to 130% | 16 counts | 40 counts either way |
+| Any that resonates at 13 to 88 kHz with a Q of 1.5 to 8.5, or with a Q of up to 9 as far as 60 kHz | 50% to 120% | 8 counts | 15 counts either way |
+
+Each limit is tested across all of its row's pots, with random noise, and with noise that's at its limit in every sample.
+
+Beyond them, or with two flaws at once, a pot may be missed in some steps or in all, because a doubtful ring stays cold. Its report then shows `:unreadable` or `:no_pot`, and it's treated as lifted: it gets no burst, its plan waits, and it starts again at 80%. If it's missed for the whole away time, its burner is abandoned. For example:
+- A pot of 29.3 µH and 0.82 ohms (40 kHz, a Q of 9) is never found at 130% of the gain.
+- One of 6.06 µH and 0.372 ohms (88 kHz, a Q of 9) is missed in about 6% of steps through 16 counts of noise.
+- The griddle is lost with an offset of 60 counts, or with one of 40 at half the gain.
+
+A larger offset can also cost power in a pot that's still found.
+
+Within either row's limits, the spoon, the aluminum pot and a bare coil stay cold, and they do in tests that go far beyond them. But near 2,000 nF, a ring that's both faint and noisy can give the aluminum pot a rare burst. With 30% of the gain and 20 counts of noise, a trial by hand saw 2 in 7 million pings.

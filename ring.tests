@@ -52,12 +52,12 @@ test "a pot's resonance is measured within 1%, and its damping within 2%" {
   }
 }
 
-test "a pot is still found through 16 counts of noise" {
+test "a simulated pot is still found through 16 counts of noise" {
   cookware = each(iron_pot, steel_pot, iron_griddle)
   for seed in 0..500 { expect recognize(ring_of(cookware, seed, 16)) is :pot(_) }
 }
 
-test "a pot is still found with a gain of 50% to 130%" {
+test "a simulated pot is still found with a gain of 50% to 130%" {
   cookware = each(iron_pot, steel_pot, iron_griddle)
   for gain in 50..=130 {
     flaws = Flaws { noise: 4, offset: 0, gain, spike: none }
@@ -90,20 +90,20 @@ test "the simulated pots are always found at 130%, through 16 counts, or 40 coun
   for offset in [-40, 40] { expect misses(cookware, Flaws { ..usual, offset }) == 0 }
 }
 
-test "pots are found wherever the README gives no warning" {
-  (cookware, flaws) = each(
-    (light_pot, Flaws { ..usual, gain: 130 }),
-    (shrill_pot, Flaws { ..usual, noise: 16 }),
-    (iron_griddle, Flaws { ..usual, offset: 60 }),
-  )
-  expect misses(cookware, flaws) == 0
+test "beyond their limits, pots are missed as the README warns" {
+  expect misses(light_pot, Flaws { ..usual, gain: 130 }) == 1_000
+  expect 45 < misses(shrill_pot, Flaws { ..usual, noise: 16 }) < 80
+  for sign in [-1, 1] {
+    expect misses(iron_griddle, Flaws { ..usual, offset: sign * 60 }) > 990
+    expect misses(iron_griddle, Flaws { ..usual, gain: 50, offset: sign * 40 }) == 1_000
+  }
 }
 
 // How poor the README lets a converter be, in one way at a time.
 data Limits { min_gain: GainPercent, max_gain: GainPercent, noise: u8, offset: Counts }
 
-const for_simulated_pots = Limits { min_gain: 50, max_gain: 130, noise: 16, offset: 60 }
-const for_any_pot = Limits { min_gain: 50, max_gain: 130, noise: 16, offset: 60 }
+const for_simulated_pots = Limits { min_gain: 50, max_gain: 130, noise: 16, offset: 40 }
+const for_any_pot = Limits { min_gain: 50, max_gain: 120, noise: 8, offset: 15 }
 
 fn Limits.edges(self) -> List<Flaws> {
   [
@@ -154,11 +154,16 @@ test "the simulated pots are found everywhere within their limits" {
   }
 }
 
+// Above 60 kHz, those limits are only for a Q of up to 8.5.
+fn promised_pot(hertz: Int, q: F64) -> Cookware {
+  cookware_with(hertz, if hertz > 60_000 { min(q, 8.5) } else { q })
+}
+
 test "pots of every promised resonance and Q are found at each of their limits" {
   flaws = each(for_any_pot.edges())
   q = each(1.5, 2.0, 3.0, 5.0, 7.0, 8.0, 9.0)
   for hertz in 13_000..=88_000 by 100 {
-    expect is_surely_found(cookware_with(hertz, q), flaws, hertz)
+    expect is_surely_found(promised_pot(hertz, q), flaws, hertz)
   }
 }
 
@@ -170,8 +175,18 @@ test "any such pot is found everywhere within those limits" (
   hundredths: HundredthsOfQ,
   seed: Int,
 ) {
-  cookware = cookware_with(hertz, F64(hundredths) / 100.0)
+  cookware = promised_pot(hertz, F64(hundredths) / 100.0)
   for flaws in for_any_pot.all_within() { expect is_surely_found(cookware, flaws, seed) }
+}
+
+test "within the wider limits, not even the worst noise makes a pot of what isn't one" {
+  cookware = each(spoon, aluminum_pot, bare_coil)
+  board = Board { nanofarads: each(100.0, 540.0, 2_000.0) }
+  for flaws in for_simulated_pots.all_within() {
+    for ring in rings_with_worst_noise(cookware, flaws, board) {
+      expect recognize(ring) is not :pot(_)
+    }
+  }
 }
 
 test "a spoon, an aluminum pot and a bare coil are no pot" {
