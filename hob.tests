@@ -573,6 +573,35 @@ test "each report is the mean of what its own coil drew in the last round" {
   }
 }
 
+// How long NOTES.md lets a report be off, after the grants or the turns change.
+const rounds_off = 1
+
+// Runs some steps, in each of which every burner shows within 3% of these watts.
+fn Rig.shows_power_for(edit self, steps: Int, expected: [Int]) {
+  for _ in 0..steps {
+    _ = @run(1)
+    for burner, watts in expected {
+      expect (@hob.report(burner).actual - watts).abs() * 100 <= 3 * watts
+    }
+  }
+}
+
+test "six pots' reports are right again soon after their turns cool" {
+  var rig = Rig.iron_pots(12_000, List<Watts>.filled(6, 7_000))
+  _ = rig.run(1_001)
+  rig.hob.request(0, 3_000)
+  _ = rig.run(rounds_off * 6)
+  rig.shows_power_for(381, [2_000; 6])
+}
+
+test "six pots' reports are right again soon after one is lifted" {
+  var rig = Rig.iron_pots(6_000, List<Watts>.filled(6, 6_000))
+  _ = rig.run(1_000)
+  rig.kitchen.place(0, bare_coil)
+  _ = rig.run(rounds_off * 5)
+  rig.shows_power_for(285, [0, 1_200, 1_200, 1_200, 1_200, 1_200])
+}
+
 test "the report shows what was metered, even if that's less than the grant" {
   var rig = Rig.new(12_000, [(iron_griddle, 12_000)])
   _ = rig.run(100)
