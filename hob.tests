@@ -602,6 +602,112 @@ test "six pots' reports are right again soon after one is lifted" {
   rig.shows_power_for(285, [0, 1_200, 1_200, 1_200, 1_200, 1_200])
 }
 
+test "reports are right again soon after a change, in whichever step of a round it comes" {
+  pots = each(2, 3, 6, 9)
+  var steady = Rig.iron_pots(7_000, List<Watts>.filled(pots, 7_000))
+  _ = steady.run(82 * pots)
+  for _ in 0..pots {
+    _ = steady.run(1)
+    for change in [
+      Move.request(0, 3_600),
+      :request(0, u16(7_000 / pots + 1)),
+      :request(0, u16(7_000 / pots)),
+      :request(0, 0),
+      :place(0, shelf.size - 1),
+      :set_limit(3_000),
+      :set_limit(65_000),
+      :put_first(0),
+    ] {
+      var rig = copy steady
+      rig.make(change)
+      _ = rig.run(1)
+      _ = rig.run(rounds_off * rig.sharing().round_size() - 1)
+      rig.shows_power_for(3 * pots, rig.grants())
+    }
+  }
+}
+
+// The grants and the turns.
+data Sharing { grants: List<Int>, queue: List<Int>, turn_watts: Int }
+
+fn Sharing.round_size(self) -> Int { max(@queue.size, 1) }
+
+fn Rig.sharing(self) -> Sharing {
+  var sharing = Sharing { grants: @grants(), queue: [], turn_watts: 0 }
+  for burner, dealt in @hob.turns.slice {
+    report = @hob.report(burner)
+    if report.load is :pot(_) and report.granted < report.requested and not report.is_first {
+      sharing.queue.push(burner)
+      sharing.turn_watts = max(sharing.turn_watts, dealt)
+    }
+  }
+
+  sharing
+}
+
+// Reads just what each burner was dealt, so a report that isn't off shows exactly its grant.
+type ExactMeter { dealt: List<Watts> }
+
+ExactMeter is Coils {
+  forward read_bus_volts, ping, drive
+
+  fn read_milliwatts(self, burner: Size) -> u32 { u32(@dealt[burner] * 1_000) }
+}
+
+type Pots = List<(PotKind, BigWatts)> where 4 <= it.size <= 9
+
+// Most moves change the grants. A big request or a sag in the mains often only cools the turns.
+type Upset = move(Move) | big_request(Position, BigWatts) | mains(BelievedVolts)
+
+// Each upset is followed by this many steps, if any.
+type Upsets = List<(Upset, Pause?)> where it.size <= 8
+
+test "no report is off for longer, whatever changes the grants or the turns" (
+  pots: Pots,
+  limit: BigWatts,
+  upsets: Upsets,
+) {
+  set_time_limit(120s)
+  var rig = Rig.new(2 * limit, pots.map(((kind, watts)) => (shelf[kind], Watts(watts))))
+  var watch = Watch { sharing: rig.sharing() }
+  watch.run(edit rig, 84 * pots.size)
+  for (upset, pause) in upsets {
+    match upset {
+      :move(:wait(steps)) => watch.run(edit rig, steps)
+      :move(move) => rig.make(move)
+      :big_request(burner, watts) => rig.hob.request(burner, watts)
+      :mains(volts) => rig.kitchen.board.bus_volts = F64(volts)
+    }
+
+    watch.look_at(rig)
+    watch.run(edit rig, pause else 0)
+  }
+
+  watch.run(edit rig, 84 * pots.size)
+}
+
+// Counts the steps that have had the same grants and turns.
+type Watch { sharing: Sharing, steps: Int = 0 }
+
+fn Watch.look_at(edit self, rig: Rig) {
+  sharing = rig.sharing()
+  if sharing != @sharing { self = Watch { sharing } }
+}
+
+// Runs some steps with an exact meter, and checks each report that has had its time.
+fn Watch.run(edit self, edit rig: Rig, steps: Int) {
+  for _ in 0..steps {
+    with Coils = edit rig.kitchen {
+      with Coils = ExactMeter { dealt: rig.hob.turns.slice } { rig.hob.step() }
+    }
+
+    @look_at(rig)
+    @steps += 1
+    if @steps <= rounds_off * @sharing.round_size() { continue }
+    for burner, grant in @sharing.grants { expect rig.hob.report(burner).actual == grant }
+  }
+}
+
 test "the report shows what was metered, even if that's less than the grant" {
   var rig = Rig.new(12_000, [(iron_griddle, 12_000)])
   _ = rig.run(100)
@@ -654,6 +760,16 @@ type Move =
   | put_first(Position?)
   | wait(u8)
 
+fn Rig.make(edit self, move: Move) {
+  match move {
+    :place(burner, at) => @kitchen.place(burner, shelf[at])
+    :request(burner, watts) => @hob.request(burner, watts)
+    :set_limit(watts) => @hob.set_limit(watts)
+    :put_first(burner) => @hob.put_first(burner)
+    :wait(steps) => _ = @run(steps)
+  }
+}
+
 test "no order of moves harms a coil or overdraws the supply" (moves: List<Move>) {
   var rig =
     Rig.new(9_000, [(iron_pot, 5_000), (steel_pot, 5_000), (iron_griddle, 800), (spoon, 5_000)])
@@ -661,14 +777,7 @@ test "no order of moves harms a coil or overdraws the supply" (moves: List<Move>
   // The moves start on a new hob, or once its pots are taking turns.
   _ = rig.run(each(0, 200))
   for move in moves {
-    match move {
-      :place(burner, at) => rig.kitchen.place(burner, shelf[at])
-      :request(burner, watts) => rig.hob.request(burner, watts)
-      :set_limit(watts) => rig.hob.set_limit(watts)
-      :put_first(burner) => rig.hob.put_first(burner)
-      :wait(steps) => _ = rig.run(steps)
-    }
-
+    rig.make(move)
     _ = rig.run(1)
   }
 }
