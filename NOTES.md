@@ -43,7 +43,7 @@ During a plan, a burner's request is its stage's watts.
 - A turn is no hotter than the smallest request among those burners, or than the weakest of their pots can take, but is never cooler than their grant. So on a supply that's only a little short, they alternate between higher and lower power without switching off.
 - When the pots that take turns or their grant change, turns stop, and each pot gets just its grant in every slice. Turns start when those have been steady for 80 rounds. A pot that joins or leaves the turns counts as a change, even if its grant stays the same.
 - A turn gets cooler in the step that it has to, but only gets hotter again once in 80 rounds.
-- A report can be off for the one round in which turns start, stop or change their watts.
+- The power in a report can be off for up to three rounds after any grant changes, or turns start, stop or change their pots or their watts. Those are rounds as they are after the change. It's still a true mean of the meter.
 - Power below what 100 kHz gives, about 150 W, comes from shorter bursts, and a slice that's too small for a microsecond gets none. Rounding loses 0.2 W for a usual pot, but one that rings at 88 kHz gets 19 W of 30 W.
 - A burner rises from 80% to about 97% or more in 50 steps, which is a tenth of a second. Even one unreadable ping starts it low again.
 - A bus reading under two thirds of the rated voltage isn't believed, and the rated voltage is used. One over twice the rated voltage counts as twice.

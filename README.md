@@ -162,8 +162,9 @@ These are tested against the simulation, and never on real hardware:
 - **The mains.** With a true reading, any change between 374 and 1,120 V is allowed for in the same step, in a turn and in what it leaves over.
 - **Learning.** A surge that the bus reading misses, and that adds 15% to 100% to the power, is corrected after one burst of at least half the grant. Nothing is learned from a smaller one, from a dead meter, or from a burst in which the pot was swapped. A meter that's up to 10 W off moves the power that a pot settles at by at most twice as much.
 - **Grants that keep changing.** Pots truly draw within 3% of their grants while a neighbor, the requests, the limit, the first burner or the mains change, at random or in a rhythm. They're alternating again by the time that the grants have been steady for 100 rounds.
+- **How soon a report is right.** After the grants or the turns change, the power in a report can be off for up to three of the new rounds, which is 36 ms if six pots take turns. It's always a true mean of the meter, but until then it may be of slices from before or during the change.
 - **A needless `put_first` changes no burst.** That's one for a burner that would have its request anyway, compared with a hob that has none first.
-- **A change of stage is a change of request.** With generated plans, requests, limits, first burners and lifted pots, every step has the same grants and bursts as on a second hob that's worked by hand (test/model.tests).
+- **A change of stage is a change of request.** With generated plans, requests, limits, first burners, lifted pots, mains and stuck sensors, every step has the same grants and bursts as on a second hob that's worked by hand (test/model.tests).
 
 The limit is on granted watts, so leave some room below the breaker's rating. With the three simulated pots and the usual noise, one slice's true draw can be up to 3% over, and a poorer converter or a wrong sensor add to that.
 

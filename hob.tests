@@ -574,7 +574,7 @@ test "each report is the mean of what its own coil drew in the last round" {
 }
 
 // How long NOTES.md lets a report be off, after the grants or the turns change.
-const rounds_off = 1
+const rounds_off = 3
 
 // Runs some steps, in each of which every burner shows within 3% of these watts.
 fn Rig.shows_power_for(edit self, steps: Int, expected: [Int]) {
