@@ -1,7 +1,7 @@
 # Notes
 
 ## Open questions about the spec
-**Should the first burner take watts from a pot that asks for no more than an equal share?** It was asked to be granted its request as far as the supply goes. But SPEC.md and rule 5 promise such a pot its request in full, and that wasn't withdrawn, so for now the answer is no. Those pots are served even before the first burner. On 5,000 W, a first burner that asks for 7,000 W beside a simmer of 1,000 W is granted 4,000 W, and the simmer goes on. On 12,000 W, a first 9,000 W beside 3,000 and 7,000 W gives 9,000, 3,000 and 0 W, and not 9,000, 1,500 and 1,500 W.
+None.
 
 ## Rules that must always hold
 During a plan, a burner's request is its stage's watts.

@@ -79,6 +79,8 @@ The supply then goes out in this order:
 2. **The first burner** is granted its request, by hand or from its plan, as far as the rest goes. It gets that in every slice, and takes no turns. Nothing is held for it while it has no pot or asks for 0 W.
 3. **The other pots** share what's left, which may be nothing.
 
+**One watt over an equal share can take a pot to 0 W.** On 5,000 W, beside a first burner that asks for 7,000 W, a request of 2,500 W is granted in full, and one of 2,501 W gets nothing. **Another pot switching on lowers the share,** so a third that asks for just 100 W takes that 2,500 W to nothing too.
+
 A burner stays first until you change that, even after it switches itself off, and its report has `is_first`. Putting it first leaves every request, plan and count toward the away time alone. A number that's out of range panics, as it does in `request`.
 
 ### A pot that stays away

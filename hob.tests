@@ -1259,6 +1259,18 @@ test "a simmer isn't disturbed by a first burner that wants the whole supply" {
   expect rig.settles_at([4_000, 1_000])
 }
 
+test "beside a first burner, a watt over an equal share or a new neighbor takes a pot to 0 W" {
+  var rig = Rig.iron_pots(5_000, [7_000, 2_500, 0])
+  rig.hob.put_first(0)
+  rig.grants_for(10, [2_500, 2_500, 0])
+  rig.hob.request(1, 2_501)
+  rig.grants_for(10, [5_000, 0, 0])
+
+  rig.hob.request(1, 2_500)
+  rig.hob.request(2, 100)
+  rig.grants_for(10, [4_900, 0, 100])
+}
+
 test "a first burner's smaller request doesn't cool the others' turns" {
   var rig = Rig.iron_pots(10_000, [4_000, 7_000, 7_000])
   rig.hob.put_first(0)
