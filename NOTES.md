@@ -1,7 +1,9 @@
 # Notes
 
 ## Open questions about the spec
-None.
+**Should a timed stage wait in a power cut if its meter reads a little high?** It only waits while its report shows exactly 0 W, as was asked. So with a meter that's 1 W high, it still finishes with its food unheated.
+
+**Is 2,000 nF low enough for a very poor converter?** There, a ring with 30% of the gain and 20 counts of noise gives the aluminum pot a very rare burst. That's far outside README.md's limits, and wasn't seen at 1,800 nF. For now the limit stays, since 2,000 nF has to be accepted, and a stricter reading of rings would change other pots' bursts.
 
 ## Rules that must always hold
 During a plan, a burner's request is its stage's watts.
@@ -32,7 +34,7 @@ During a plan, a burner's request is its stage's watts.
 - A pot that's back sooner heats again at once, and its plan goes on from where it was.
 - A heat stage adds up its grants, whatever the meter reads, and carries no excess over. But in a step whose bus reading is too low to be believed, it adds the power that this step's report shows, up to its grant.
 - A timed stage counts the steps that find a pot. Unless it's a rest, it leaves out those that grant it nothing, and those with such a low reading whose report shows 0 W.
-- A stage waits for as long as that lasts, and its burner stays on.
+- With its pot on, a stage waits for a supply however long that takes, and its burner stays on.
 - A stage's last step heats as usual, and is reported with 0 s left. The next step, pot or no pot, belongs to the next stage, or finds the burner *finished*.
 - A change of stage gives the same grants and bursts as a request made just before that step. The round over which the meter is averaged may end in another step, as it does when a pot comes or goes.
 - A plan is refused, and changes nothing, unless it has 1 to 8 stages of 1 to 86,400 s, with watts that could be requested by hand, and no heat stage of 0 W. The first fault is the one that's told.

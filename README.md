@@ -56,7 +56,7 @@ fn start_dal(edit cooker: Hob, burner: Size) {
 - A `:timed` stage lasts for its seconds, however little it's granted, but waits while it's granted nothing. At 0 W it's a rest, which needs no supply.
 - A `:heat` stage lasts until its grants add up to its watts for its seconds. It can't be of 0 W.
 
-A bus reading under two thirds of the rated voltage may be a power cut or a dead sensor, so the meter decides. In such a step, a heat stage counts the power that the step's report shows, up to its grant, and a timed stage above 0 W waits if that's 0 W. **With both sensors dead, a stage above 0 W never ends,** and its pot is still heated.
+A bus reading under two thirds of the rated voltage may be a power cut or a dead sensor, so the meter decides. In such a step, a heat stage counts the power that the step's report shows, up to its grant, and a timed stage above 0 W waits if that's 0 W. **With both sensors dead, a stage above 0 W never ends,** and its pot is still heated. A power cut can still use up a stage if the bus reading is stuck at one that's believed, or if the meter doesn't fall to 0 W.
 
 A stage has 1 to 86,400 seconds, of 500 steps each, and only steps that find a pot count. Its watts are the burner's request. A new plan or any `request` replaces a plan at once. If a plan is out of bounds, `follow` fails with a `Refusal` that says why, and changes nothing.
 

@@ -1084,6 +1084,18 @@ test "a timed stage ends on time in a brownout, or with a dead meter" {
   expect 500 + rig.run_stage() == 1_000
 }
 
+test "a timed stage counts on through a power cut if its meter shows even a watt" {
+  var rig = Rig.with_stage(timed(1_200, 2))
+  rig.kitchen.board = kitchen.Board { bus_volts: 0.0, meter_offset_watts: 1.0 }
+  expect rig.run_stage() == 1_000
+}
+
+test "a stage counts on through a power cut that the bus reading misses" {
+  var rig = Rig.with_stage(each(heat(3_000, 2), timed(3_000, 2)))
+  rig.kitchen.board = kitchen.Board { bus_volts: 0.0, stuck_bus_reading: 560 }
+  expect rig.run_stage() == 1_000
+}
+
 test "with both sensors dead, a stage above 0 W doesn't move, and its pot is still heated" {
   var rig = Rig.with_stage(each(heat(3_000, 2), timed(3_000, 2)))
   rig.kitchen.board = kitchen.Board { stuck_bus_reading: 0, is_meter_working: false }
