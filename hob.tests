@@ -1,76 +1,14 @@
-// The kitchen panics if it's ever driven without a pot or below resonance, so each of these tests
-// checks for that too.
+// Tests of a whole hob.
 
 import sim
 import tasks
 
-import ./kitchen { Kitchen, aluminum_pot, bare_coil, iron_griddle, iron_pot, spoon, steel_pot }
-
-const steps_per_second = 500
-
-type Rig { hob: Hob, kitchen: Kitchen }
-
-fn Rig.new(limit: Watts, burners: [(kitchen.Cookware, Watts)]) -> Rig {
-  var rig = Rig { hob: Hob.new(burners.size, limit), kitchen: Kitchen.new(burners.size) }
-  for burner, (cookware, watts) in burners {
-    rig.kitchen.place(burner, cookware)
-    rig.hob.request(burner, watts)
-  }
-
-  rig
+import ./kitchen {
+  Board, Cookware, Kitchen, aluminum_pot, bare_coil, iron_griddle, iron_pot, spoon, steel_pot,
 }
-
-// Runs one step, and returns what each coil really drew.
-fn Rig.step(edit self) -> List<F64> {
-  with Coils = edit @kitchen { @hob.step() }
-  List.filled_by(@hob.size(), burner => @kitchen.watts(burner))
-}
-
-// Runs some steps, and returns the mean of what each coil really drew. Noise in the pings moves the
-// true power a little to each side of what was planned, and a meter that reads low raises it.
-fn Rig.run(edit self, steps: Int) -> List<F64> {
-  unmetered = max(-@kitchen.board.meter_offset_watts, 0.0) * F64(@hob.size())
-  var means = List.filled(@hob.size(), 0.0)
-  for _ in 0..steps {
-    drawn = @step()
-    expect drawn.sum() <= F64(@hob.limit()) * 1.03 + 2.0 * unmetered
-    for burner, watts in drawn { means[burner] += watts / F64(steps) }
-  }
-
-  means
-}
-
-// Runs for some seconds, and returns what burner 0 really drew in each slice, even over the limit.
-fn Rig.record(edit self, seconds: Size) -> List<F64> {
-  List.filled_by(seconds * steps_per_second, _ => @step()[0])
-}
-
-fn mean_of(drawn: [F64]) -> F64 { drawn.sum() / F64(drawn.size) }
-
-// Whether the coils draw these watts, to within 1%, after a fifth of a second, and again once
-// up to three pots have started to take turns.
-fn Rig.settles_at(edit self, expected: [Int]) -> Bool {
-  for _ in 0..2 {
-    _ = @run(100)
-    means = @run(60)
-    for burner, watts in expected {
-      if (means[burner] - F64(watts)).abs() > F64(watts) / 100.0 { return false }
-    }
-  }
-
-  true
-}
-
-// Whether the coils draw their grants after 100 rounds, to within 1% and these watts.
-fn Rig.settles_at_grants(edit self, tolerance: F64) -> Bool {
-  _ = @run(1)
-  reports = List.filled_by(@hob.size(), burner => @hob.report(burner))
-  round = max(reports.count(report => report.granted < report.requested), 1)
-  _ = @run(100 * round - 1)
-  means = @run(60 * round)
-  every burner, report in reports {
-    (means[burner] - F64(report.granted)).abs() <= F64(report.granted) / 100.0 + tolerance
-  }
+import ./test/rig {
+  BelievedVolts, BigWatts, MainsVolts, ModestWatts, Move, Pause, Position, PotKind, Rig, ShelfPlace,
+  TurnWatts, heat, mean_of, shelf, steps_per_second, timed,
 }
 
 test "each pot gets its request when there's enough" {
@@ -83,7 +21,7 @@ test "each pot gets its request when there's enough" {
 test "a pot starts at 80% of its grant and then gets it all, whatever the inverter's rating" {
   (bus_volts, nanofarads, watts) =
     each((48, 2_000, 100), (325, 540, 2_000), (560, 330, 3_000), (1_000, 680, 20_000))
-  board = kitchen.Board { bus_volts: F64(bus_volts), nanofarads: F64(nanofarads) }
+  board = Board { bus_volts: F64(bus_volts), nanofarads: F64(nanofarads) }
   var rig = Rig {
     hob: Hob.new(2, 2 * watts, Rating { bus_volts, nanofarads }),
     kitchen: Kitchen.new(2, board),
@@ -105,10 +43,10 @@ test "what isn't a pot is granted nothing, and stays cold" {
 }
 
 // One burner that asks for 3,000 W, on a board whose capacitor is just as it's rated.
-fn Rig.with_capacitor(nanofarads: Int, cookware: kitchen.Cookware) -> Rig {
+fn Rig.with_capacitor(nanofarads: Int, cookware: Cookware) -> Rig {
   var rig = Rig {
     hob: Hob.new(1, 5_000, Rating { nanofarads }),
-    kitchen: Kitchen.new(1, kitchen.Board { nanofarads: F64(nanofarads) }),
+    kitchen: Kitchen.new(1, Board { nanofarads: F64(nanofarads) }),
   }
 
   rig.kitchen.place(0, cookware)
@@ -150,14 +88,14 @@ test "what isn't a pot stays cold on every rating that's accepted" {
 
 test "a pan whose Q is just under 10 is heated, and one that's just over stays cold" {
   // At resonance, 54 µH and 540 nF have a reactance of 10 ohms.
-  under = kitchen.Cookware { microhenries: 54.0, ohms: 1.03, is_suitable: true }
-  over = kitchen.Cookware { microhenries: 54.0, ohms: 0.98, is_suitable: false }
+  under = Cookware { microhenries: 54.0, ohms: 1.03, is_suitable: true }
+  over = Cookware { microhenries: 54.0, ohms: 0.98, is_suitable: false }
   var rig = Rig.new(9_000, [(under, 3_000), (over, 3_000)])
   expect rig.settles_at([3_000, 0])
 }
 
 test "a pan on the line comes and goes at random, and the other pots still average their grants" {
-  borderline = kitchen.Cookware { microhenries: 54.0, ohms: 1.003, is_suitable: true }
+  borderline = Cookware { microhenries: 54.0, ohms: 1.003, is_suitable: true }
   var rig = Rig.new(7_000, [(iron_pot, 7_000), (steel_pot, 7_000), (borderline, 7_000)])
   _ = rig.run(500)
 
@@ -175,7 +113,7 @@ test "a pan on the line comes and goes at random, and the other pots still avera
 // Runs some steps, with the third coil unreadable in the last of each `period`.
 fn Rig.run_with_interference(edit self, steps: Int, period: Int) -> List<F64> {
   // This circuit has too much resistance to ring at all.
-  silent = kitchen.Cookware { ..iron_pot, ohms: 1_000.0 }
+  silent = Cookware { ..iron_pot, ohms: 1_000.0 }
 
   var means = List.filled(@hob.size(), 0.0)
   for step in 1..=steps {
@@ -286,11 +224,6 @@ test "rationed pots rise from 80% of their grants, to 97% in 50 steps and 99% in
   for drawn in rig.run(60 * pots) { expect 0.99 < drawn / grant < 1.01 }
 }
 
-type PotKind = Int where 0 <= it < 3
-
-// Even the griddle can take this much when the mains is at its lowest.
-type ModestWatts = Int where 0 <= it <= 5_000
-type MainsVolts = Int where 480 <= it <= 615
 type Stove = List<(PotKind, ModestWatts)> where it.size <= 5
 
 test "any pots are within 1% and 0.2 W of their grants after 100 rounds" (
@@ -304,7 +237,6 @@ test "any pots are within 1% and 0.2 W of their grants after 100 rounds" (
 }
 
 type MeterError = Int where -10 <= it <= 10
-type TurnWatts = Int where 1_000 <= it <= 5_000
 type Queue = List<PotKind> where 2 <= it.size <= 5
 
 test "a meter's error moves a pot's power by at most twice as much, whatever its turns leave over" (
@@ -450,7 +382,7 @@ test "the meter makes up for a bus that reads low, after one burst" {
 test "a pot starts at 80% and settles, in a brownout or with a bus reading too low to believe" {
   (volts, reading) = each((400.0, 400), (560.0, 0), (560.0, 373))
   var rig = Rig.new(5_000, [(iron_pot, 5_000)])
-  rig.kitchen.board = kitchen.Board { bus_volts: volts, stuck_bus_reading: u32(reading) }
+  rig.kitchen.board = Board { bus_volts: volts, stuck_bus_reading: u32(reading) }
   expect 3_900.0 < rig.run(1)[0] < 4_100.0
   _ = rig.run(steps_per_second - 1)
   expect 4_950.0 < rig.run(100)[0] < 5_050.0
@@ -468,10 +400,7 @@ test "the meter makes up for a capacitor that's 5% under its rating" {
 fn percent_drawn(bus_reading: u32, meter_watts: F64?) -> (F64, F64) {
   var rig = Rig.new(2_000, [(iron_pot, 2_000)])
   _ = rig.run(steps_per_second)
-  rig.kitchen.board = kitchen.Board {
-    stuck_bus_reading: bus_reading,
-    stuck_meter_watts: meter_watts,
-  }
+  rig.kitchen.board = Board { stuck_bus_reading: bus_reading, stuck_meter_watts: meter_watts }
 
   drawn = rig.record(1).map(watts => 5.0 * (watts / 100.0).round())
   (drawn[0], drawn[drawn.size - 1])
@@ -486,8 +415,6 @@ test "wrong sensors move the true power as far as the README says" {
   expect percent_drawn(374, 1_900.0) == (225.0, 250.0)
 }
 
-// From two thirds of the rated voltage to twice it.
-type BelievedVolts = Int where 374 <= it <= 1_120
 type MeterFault = dead | stuck(u16) | percent(u8) | offset(i8)
 type Faults = List<(MeterFault, BelievedVolts, ModestWatts)> where it.size <= 8
 
@@ -498,7 +425,7 @@ test "no run of meter faults, on any mains, gives a pot over a tenth more than i
 ) {
   var rig = Rig.new(5_000, [(shelf[kind], 0)])
   for (fault, volts, watts) in faults {
-    var board = kitchen.Board { bus_volts: F64(volts) }
+    var board = Board { bus_volts: F64(volts) }
     match fault {
       :dead => board.is_meter_working = false
       :stuck(reading) => board.stuck_meter_watts = F64(reading)
@@ -748,28 +675,6 @@ test "a hob may have no burners" {
   expect rig.run(2).is_empty()
 }
 
-const shelf = [iron_pot, steel_pot, iron_griddle, aluminum_pot, spoon, bare_coil]
-
-type Position = Int where 0 <= it < 4
-type ShelfPlace = Int where 0 <= it < shelf.size
-
-type Move =
-  | place(Position, ShelfPlace)
-  | request(Position, u16)
-  | set_limit(u16)
-  | put_first(Position?)
-  | wait(u8)
-
-fn Rig.make(edit self, move: Move) {
-  match move {
-    :place(burner, at) => @kitchen.place(burner, shelf[at])
-    :request(burner, watts) => @hob.request(burner, watts)
-    :set_limit(watts) => @hob.set_limit(watts)
-    :put_first(burner) => @hob.put_first(burner)
-    :wait(steps) => _ = @run(steps)
-  }
-}
-
 test "no order of moves harms a coil or overdraws the supply" (moves: List<Move>) {
   var rig =
     Rig.new(9_000, [(iron_pot, 5_000), (steel_pot, 5_000), (iron_griddle, 800), (spoon, 5_000)])
@@ -782,8 +687,6 @@ test "no order of moves harms a coil or overdraws the supply" (moves: List<Move>
   }
 }
 
-type BigWatts = Int where 2_000 <= it <= 7_000
-
 type Change =
   | neighbor(ShelfPlace)
   | request(Position, BigWatts)
@@ -791,7 +694,6 @@ type Change =
   | mains(MainsVolts)
 
 // Each change is followed by a step, and then by this many more.
-type Pause = Int where 0 <= it <= 400
 type Rhythm = List<(Change, Pause?)> where 1 <= it.size <= 8
 
 test "pots average within 3% of their grants, whatever changes around them in whatever rhythm" (
@@ -826,22 +728,6 @@ test "pots average within 3% of their grants, whatever changes around them in wh
   for burner in 0..3 { expect 0.97 < drawn[burner] / granted[burner] < 1.03 }
 }
 
-// Runs some steps, in each of which burner 0 has this status, and no request, grant or burst.
-fn Rig.stays_off(edit self, steps: Int, status: Status) {
-  for _ in 0..steps {
-    _ = @run(1)
-    expect @hob.report(0) is Report { requested: 0, granted: 0, .. }
-    expect @hob.report(0).status == status and @kitchen.burst(0) is none
-  }
-}
-
-// One iron pot on 6,000 W, on a burner that's off.
-fn Rig.with_away_time(away_seconds: AwaySeconds) -> Rig {
-  var rig = Rig { hob: Hob.new(1, 6_000, away_seconds: away_seconds), kitchen: Kitchen.new(1) }
-  rig.kitchen.place(0, iron_pot)
-  rig
-}
-
 test "a burner is abandoned after two minutes without a pot, and stays cold until a new request" {
   var rig = Rig.new(6_000, [(iron_pot, 5_000), (bare_coil, 0)])
   for step in 1..=60_499 {
@@ -865,7 +751,7 @@ test "a burner is abandoned after two minutes without a pot, and stays cold unti
 test "a spoon, an unsuitable pot and an unreadable ring all count toward the away time" {
   var rig = Rig.with_away_time(1)
   rig.hob.request(0, 5_000)
-  rig.kitchen.place(0, each(spoon, aluminum_pot, kitchen.Cookware { ..iron_pot, ohms: 1_000.0 }))
+  rig.kitchen.place(0, each(spoon, aluminum_pot, Cookware { ..iron_pot, ohms: 1_000.0 }))
   _ = rig.run(499)
   expect rig.hob.report(0).status == :by_hand
   rig.stays_off(600, :abandoned)
@@ -893,23 +779,8 @@ test "one step with a pot, or the same request, starts the away time again, and 
   rig.stays_off(1, :abandoned)
 }
 
-fn timed(watts: Int, seconds: Int) -> Stage { Stage { kind: :timed, watts, seconds } }
-
-fn heat(watts: Int, seconds: Int) -> Stage { Stage { kind: :heat, watts, seconds } }
-
 fn Rig.shows(self, stage: Size, seconds_left: Size) -> Bool {
   @hob.report(0).status == :following(Progress { stage, seconds_left })
-}
-
-// Runs some steps, each of which has these grants.
-fn Rig.grants_for(edit self, steps: Int, grants: [Int]) {
-  for _ in 0..steps {
-    _ = @run(1)
-    for burner, grant in grants {
-      expect @hob.report(burner).granted == grant
-      if grant == 0 { expect @kitchen.burst(burner) is none }
-    }
-  }
 }
 
 fn Rig.boil_rest_and_simmer() -> Rig {
@@ -1079,26 +950,25 @@ test "a timed stage waits out a limit of 0 W" {
 test "a timed stage ends on time in a brownout, or with a dead meter" {
   var rig = Rig.with_stage(timed(1_200, 2))
   _ = rig.run(500)
-  rig.kitchen.board =
-    each(kitchen.Board { bus_volts: 200.0 }, kitchen.Board { is_meter_working: false })
+  rig.kitchen.board = each(Board { bus_volts: 200.0 }, Board { is_meter_working: false })
   expect 500 + rig.run_stage() == 1_000
 }
 
 test "a timed stage counts on through a power cut if its meter shows even a watt" {
   var rig = Rig.with_stage(timed(1_200, 2))
-  rig.kitchen.board = kitchen.Board { bus_volts: 0.0, meter_offset_watts: 1.0 }
+  rig.kitchen.board = Board { bus_volts: 0.0, meter_offset_watts: 1.0 }
   expect rig.run_stage() == 1_000
 }
 
 test "a stage counts on through a power cut that the bus reading misses" {
   var rig = Rig.with_stage(each(heat(3_000, 2), timed(3_000, 2)))
-  rig.kitchen.board = kitchen.Board { bus_volts: 0.0, stuck_bus_reading: 560 }
+  rig.kitchen.board = Board { bus_volts: 0.0, stuck_bus_reading: 560 }
   expect rig.run_stage() == 1_000
 }
 
 test "with both sensors dead, a stage above 0 W doesn't move, and its pot is still heated" {
   var rig = Rig.with_stage(each(heat(3_000, 2), timed(3_000, 2)))
-  rig.kitchen.board = kitchen.Board { stuck_bus_reading: 0, is_meter_working: false }
+  rig.kitchen.board = Board { stuck_bus_reading: 0, is_meter_working: false }
   expect 2_340.0 < rig.run(5_000)[0] < 2_460.0
   expect rig.shows(stage: 1, seconds_left: 2)
 }
@@ -1180,14 +1050,6 @@ test "a plan moves on or finishes after a stage's last step, even if its pot has
     expect rig.hob.follow(0, []) fails :no_stages
     rig.stays_off(1_000, if has_rest { :abandoned } else { :finished })
   }
-}
-
-fn Rig.iron_pots(limit: Watts, requests: [Watts]) -> Rig {
-  Rig.new(limit, requests.map(watts => (iron_pot, watts)))
-}
-
-fn Rig.grants(self) -> List<Int> {
-  List.filled_by(@hob.size(), burner => Int(@hob.report(burner).granted))
 }
 
 // The burners whose reports say that they're first.
