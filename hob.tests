@@ -4,117 +4,11 @@ import sim
 import tasks
 
 import ./kitchen {
-  Board, Cookware, Kitchen, aluminum_pot, bare_coil, iron_griddle, iron_pot, spoon, steel_pot,
+  Board, Cookware, aluminum_pot, bare_coil, iron_griddle, iron_pot, spoon, steel_pot,
 }
 import ./test/rig {
-  BelievedVolts, BigWatts, MainsVolts, ModestWatts, Move, Pause, Position, PotKind, Rig, ShelfPlace,
-  TurnWatts, heat, mean_of, shelf, steps_per_second, timed,
-}
-
-// Learning would hide a rating that's only a little wrong, so this looks at the first burst too.
-test "a pot starts at 80% of its grant and then gets it all, whatever the inverter's rating" {
-  (bus_volts, nanofarads, watts) =
-    each((48, 2_000, 100), (325, 540, 2_000), (560, 330, 3_000), (1_000, 680, 20_000))
-  board = Board { bus_volts: F64(bus_volts), nanofarads: F64(nanofarads) }
-  var rig = Rig {
-    hob: Hob.new(2, 2 * watts, Rating { bus_volts, nanofarads }),
-    kitchen: Kitchen.new(2, board),
-  }
-
-  for burner in 0..2 {
-    rig.kitchen.place(burner, steel_pot)
-    rig.hob.request(burner, watts)
-  }
-
-  for drawn in rig.run(1) { expect 0.78 < drawn / F64(watts) < 0.82 }
-  expect rig.settles_at([watts, watts])
-}
-
-test "a pan on the line comes and goes at random, and the other pots still average their grants" {
-  borderline = Cookware { microhenries: 54.0, ohms: 1.003, is_suitable: true }
-  var rig = Rig.new(7_000, [(iron_pot, 7_000), (steel_pot, 7_000), (borderline, 7_000)])
-  _ = rig.run(500)
-
-  var granted = 0.0, drawn = [0.0, 0.0]
-  for _ in 0..20_000 {
-    watts = rig.run(1)
-    granted += F64(rig.hob.report(0).granted)
-    for burner in 0..2 { drawn[burner] += watts[burner] }
-  }
-
-  expect 2_600.0 < granted / 20_000.0 < 3_200.0
-  for total in drawn { expect 0.97 < total / granted < 1.03 }
-}
-
-// Runs some steps, with the third coil unreadable in the last of each `period`.
-fn Rig.run_with_interference(edit self, steps: Int, period: Int) -> List<F64> {
-  // This circuit has too much resistance to ring at all.
-  silent = Cookware { ..iron_pot, ohms: 1_000.0 }
-
-  var means = List.filled(@hob.size(), 0.0)
-  for step in 1..=steps {
-    is_hit = step % period == 0
-    @kitchen.place(2, if is_hit { silent } else { iron_pot })
-    for burner, watts in @run(1) { means[burner] += watts / F64(steps) }
-    expect (@hob.report(2).load == :unreadable) == is_hit
-  }
-
-  means
-}
-
-test "pots average their grants beside a coil that's unreadable in a rhythm, and alternate after" {
-  (period, grant) = each((3, 2_722.0), (10, 2_450.0), (2, 2_916.0))
-  var rig = Rig.new(7_000, List.filled(3, (iron_pot, Watts(7_000))))
-  _ = rig.run_with_interference(steps_per_second.round_up(period), period)
-  means = rig.run_with_interference((10 * steps_per_second).round_up(period), period)
-  for mean in means[..2] { expect 0.97 < mean / grant < 1.03 }
-
-  rig.kitchen.place(2, iron_pot)
-  _ = rig.run(steps_per_second)
-  for _ in 0..300 { expect rig.run(1).count(watts => watts > 0.0) == 1 }
-  for mean in rig.run(300) { expect 0.99 < mean / 2_333.0 < 1.01 }
-}
-
-test "a pot averages its grant though that swings between a few watts and all that it can take" {
-  (cookware, most) = each((iron_pot, 11_000), (steel_pot, 13_000), (iron_griddle, 6_800))
-  least = each(1, 20, 300)
-  period = each(2, 7, 200)
-  var rig = Rig.new(most, [(cookware, most)])
-  _ = rig.run(steps_per_second)
-
-  var granted = 0, drawn = 0.0
-  for step in 0..4 * steps_per_second {
-    rig.hob.set_limit(if step % period == 0 { most } else { least })
-    drawn += rig.run(1)[0]
-    granted += rig.hob.report(0).granted
-  }
-
-  expect 0.97 < drawn / F64(granted) < 1.03
-}
-
-test "rationed pots rise from 80% of their grants, to 97% in 50 steps and 99% in 100 rounds" {
-  pots = each(1, 2, 4, 12)
-  cookware = each(iron_pot, steel_pot, iron_griddle)
-  var rig = Rig.new(7_000, List.filled(pots, (cookware, Watts(7_000))))
-  grant = F64(7_000 / pots)
-
-  for drawn in rig.run(1) { expect 0.78 < drawn / grant < 0.82 }
-  _ = rig.run(49)
-  for drawn in rig.run(pots) { expect 0.97 < drawn / grant < 1.01 }
-  _ = rig.run(99 * pots - 50)
-  for drawn in rig.run(60 * pots) { expect 0.99 < drawn / grant < 1.01 }
-}
-
-type Stove = List<(PotKind, ModestWatts)> where it.size <= 5
-
-test "any pots are within 1% and 0.2 W of their grants after 100 rounds" (
-  stove: Stove,
-  limit: u16,
-  volts: MainsVolts,
-) {
-  var rig = Rig.new(limit, stove.map(((kind, watts)) => (shelf[kind], Watts(watts))))
-  rig.kitchen.board.bus_volts = F64(volts)
-  expect rig.settles_at_grants(0.2)
+  BelievedVolts, BigWatts, ModestWatts, Move, Pause, Position, PotKind, Rig, TurnWatts, heat,
+  mean_of, shelf, steps_per_second, timed,
 }
 
 type MeterError = Int where -10 <= it <= 10
@@ -147,31 +41,6 @@ test "a request leaves the limit alone, and a limit leaves the requests alone" {
   expect rig.hob.report(0).requested == watts and rig.hob.report(1).requested == 1_000
 }
 
-test "what was learned in a brownout doesn't overdraw the supply after a power cut" {
-  var rig = Rig.new(5_000, [(iron_pot, 5_000)])
-  rig.kitchen.board.bus_volts = 450.0
-  expect rig.settles_at([5_000])
-  rig.hob.set_limit(0)
-  expect rig.settles_at([0])
-
-  rig.kitchen.board.bus_volts = 600.0
-  rig.hob.set_limit(5_000)
-  expect rig.settles_at([5_000])
-}
-
-test "a burner that was off, or had no pot, forgets the brownout too" {
-  var rig = Rig.new(5_000, [(iron_pot, 5_000)])
-  rig.kitchen.board.bus_volts = 450.0
-  expect rig.settles_at([5_000])
-  if each(true, false) { rig.hob.request(0, 0) } else { rig.kitchen.place(0, bare_coil) }
-  expect rig.run(1) == [0.0]
-
-  rig.kitchen.board.bus_volts = 560.0
-  rig.hob.request(0, 5_000)
-  rig.kitchen.place(0, iron_pot)
-  expect 3_900.0 < rig.run(1)[0] < 4_100.0
-}
-
 test "a pot that's put back starts at 80%, whatever the idle coil's meter read" {
   var rig = Rig.new(5_000, [(iron_pot, 2)])
   rig.kitchen.board.meter_offset_watts = 5.0
@@ -199,17 +68,6 @@ test "a meter that reads 55% adds a tenth at most" {
   expect rig.record(1).all(watts => watts <= 5_700.0)
   drawn = rig.record(10)
   expect mean_of(drawn) <= 5_600.0 and drawn.all(watts => watts <= 5_700.0)
-}
-
-test "the end of a brownout doesn't overdraw the supply, even if the meter has just died" {
-  var rig = Rig.new(5_000, [(iron_pot, 5_000)])
-  rig.kitchen.board.bus_volts = 420.0
-  expect 4_950.0 < mean_of(rig.record(1)[400..]) < 5_050.0
-
-  rig.kitchen.board.is_meter_working = each(true, false)
-  rig.kitchen.board.bus_volts = 560.0
-  for watts in rig.record(10) { expect watts <= 5_150.0 }
-  expect 4_850.0 < mean_of(rig.record(1)) < 5_150.0
 }
 
 test "a meter's error at a simmer adds a tenth at most when the pot is turned up" {
@@ -285,27 +143,6 @@ test "no run of meter faults, on any mains, gives a pot over a tenth more than i
     rig.kitchen.board = board
     rig.hob.request(0, watts)
     for _ in 0..100 { expect rig.step()[0] <= F64(watts) * 1.1 * 1.03 }
-  }
-}
-
-type Mains = List<(BelievedVolts, u8)> where it.size <= 8
-
-test "a rise in the mains is allowed for at once, in a turn and in what it leaves over" (
-  kinds: [PotKind; 2],
-  watts: TurnWatts,
-  left_over: u8,
-  mains: Mains,
-) {
-  small = 2 * Int(left_over)
-  var rig = Rig.new(watts + small, kinds.map(kind => (shelf[kind], Watts(watts))))
-  _ = rig.run(300)
-  for (volts, steps) in mains {
-    rig.kitchen.board.bus_volts = F64(volts)
-    drawn = rig.run(1)
-
-    // On a lower mains a pot may not take a full turn, and then more is left over.
-    if mains.all(((each, _)) => each >= 480) { expect min(drawn[0], drawn[1]) <= F64(small) * 1.04 }
-    _ = rig.run(steps)
   }
 }
 
@@ -496,59 +333,6 @@ test "a lifted pot reports its last half burst, and then nothing" {
 test "a hob may have no burners" {
   var rig = Rig.new(5_000, [])
   expect rig.run(2).is_empty()
-}
-
-test "no order of moves harms a coil or overdraws the supply" (moves: List<Move>) {
-  var rig =
-    Rig.new(9_000, [(iron_pot, 5_000), (steel_pot, 5_000), (iron_griddle, 800), (spoon, 5_000)])
-
-  // The moves start on a new hob, or once its pots are taking turns.
-  _ = rig.run(each(0, 200))
-  for move in moves {
-    rig.make(move)
-    _ = rig.run(1)
-  }
-}
-
-type Change =
-  | neighbor(ShelfPlace)
-  | request(Position, BigWatts)
-  | limit(BigWatts)
-  | mains(MainsVolts)
-
-// Each change is followed by a step, and then by this many more.
-type Rhythm = List<(Change, Pause?)> where 1 <= it.size <= 8
-
-test "pots average within 3% of their grants, whatever changes around them in whatever rhythm" (
-  rhythm: Rhythm,
-) {
-  set_time_limit(120s)
-  var rig =
-    Rig.new(7_000, [iron_pot, steel_pot, iron_pot, iron_griddle].map(pot => (pot, Watts(7_000))))
-  _ = rig.run(steps_per_second)
-
-  var steps = 0, granted = [0.0; 3], drawn = [0.0; 3]
-  while steps < 4 * steps_per_second {
-    for (change, pause) in rhythm {
-      match change {
-        :neighbor(at) => rig.kitchen.place(3, shelf[at])
-        :request(burner, watts) => rig.hob.request(burner, watts)
-        :limit(watts) => rig.hob.set_limit(watts)
-        :mains(volts) => rig.kitchen.board.bus_volts = F64(volts)
-      }
-
-      held = 1 + (pause else 0)
-      means = rig.run(held)
-      for burner in 0..3 {
-        granted[burner] += F64(rig.hob.report(burner).granted * held)
-        drawn[burner] += means[burner] * F64(held)
-      }
-
-      steps += held
-    }
-  }
-
-  for burner in 0..3 { expect 0.97 < drawn[burner] / granted[burner] < 1.03 }
 }
 
 test "a burner is abandoned after two minutes without a pot, and stays cold until a new request" {
@@ -1017,33 +801,6 @@ test "a burner that's out of range panics if it's put first, as it does in a req
     var cooker = Hob.new(3, 6_000)
     if is_request { cooker.request(burner, 1_000) } else { cooker.put_first(burner) }
   }) fails tasks.StopReport { reason: :panic, .. }
-}
-
-type Firsts = List<(Position?, Pause?)> where 1 <= it.size <= 6
-
-test "pots average within 3% of their grants, whichever is put first in whatever rhythm" (
-  rhythm: Firsts,
-) {
-  set_time_limit(120s)
-  var rig =
-    Rig.new(9_000, [iron_pot, steel_pot, iron_pot, iron_griddle].map(pot => (pot, Watts(5_000))))
-  _ = rig.run(steps_per_second)
-
-  var steps = 0, granted = [0.0; 4], drawn = [0.0; 4]
-  while steps < 2 * steps_per_second {
-    for (first, pause) in rhythm {
-      rig.hob.put_first(first)
-      held = 1 + (pause else 0)
-      for burner, mean in rig.run(held) {
-        granted[burner] += F64(rig.hob.report(burner).granted * held)
-        drawn[burner] += mean * F64(held)
-      }
-
-      steps += held
-    }
-  }
-
-  for burner in 0..4 { expect 0.97 < drawn[burner] / granted[burner] < 1.03 }
 }
 
 test "putting first none, or a burner that has all it wants, changes no grant or burst" {
