@@ -1,9 +1,9 @@
 // A burner switches itself off when its pot stays away.
 
 import hob { Report }
-import hob/kitchen { Cookware, aluminum_pot, bare_coil, iron_pot, spoon, steel_pot }
+import hob/kitchen { aluminum_pot, bare_coil, iron_pot, spoon, steel_pot }
 
-import ./rig { Rig, timed }
+import ./rig { Rig, silent_pot, timed }
 
 test "a burner is abandoned after two minutes without a pot, and stays cold until a new request" {
   var rig = Rig.new(6_000, [(iron_pot, 5_000), (bare_coil, 0)])
@@ -28,7 +28,7 @@ test "a burner is abandoned after two minutes without a pot, and stays cold unti
 test "a spoon, an unsuitable pot and an unreadable ring all count toward the away time" {
   var rig = Rig.with_away_time(1)
   rig.hob.request(0, 5_000)
-  rig.kitchen.place(0, each(spoon, aluminum_pot, Cookware { ..iron_pot, ohms: 1_000.0 }))
+  rig.kitchen.place(0, each(spoon, aluminum_pot, silent_pot))
   _ = rig.run(499)
   expect rig.hob.report(0).status == :by_hand
   rig.stays_off(600, :abandoned)

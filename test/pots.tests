@@ -3,24 +3,15 @@
 import sim
 import tasks
 
-import hob { Hob, Report }
+import hob { Report }
 import hob/coils { Nanofarads, Rating }
-import hob/kitchen {
-  Board, Cookware, Kitchen, aluminum_pot, bare_coil, iron_griddle, iron_pot, spoon, steel_pot,
-}
+import hob/kitchen { Cookware, aluminum_pot, bare_coil, iron_griddle, iron_pot, spoon, steel_pot }
 
 import ./rig { Rig }
 
-// One burner that asks for 3,000 W, on a board whose capacitor is just as it's rated.
+// One burner that asks for 3,000 W.
 fn Rig.with_capacitor(nanofarads: Int, cookware: Cookware) -> Rig {
-  var rig = Rig {
-    hob: Hob.new(1, 5_000, Rating { nanofarads }),
-    kitchen: Kitchen.new(1, Board { nanofarads: F64(nanofarads) }),
-  }
-
-  rig.kitchen.place(0, cookware)
-  rig.hob.request(0, 3_000)
-  rig
+  Rig.with_rating(Rating { nanofarads }, 5_000, [(cookware, 3_000)])
 }
 
 test "what isn't a pot is granted nothing, and stays cold" {

@@ -1,30 +1,21 @@
 // The power that pots truly draw: as they start, as the mains changes, and while their grants keep
 // changing.
 
-import hob { Hob, Watts }
+import hob { Watts }
 import hob/coils { Rating }
-import hob/kitchen { Board, Cookware, Kitchen, bare_coil, iron_griddle, iron_pot, spoon, steel_pot }
+import hob/kitchen { Cookware, bare_coil, iron_griddle, iron_pot, spoon, steel_pot }
 
 import ./rig {
   BelievedVolts, BigWatts, MainsVolts, ModestWatts, Move, Pause, Position, PotKind, Rig, ShelfPlace,
-  TurnWatts, mean_of, shelf, steps_per_second,
+  TurnWatts, mean_of, shelf, silent_pot, steps_per_second,
 }
 
 // Learning would hide a rating that's only a little wrong, so this looks at the first burst too.
 test "a pot starts at 80% of its grant and then gets it all, whatever the inverter's rating" {
   (bus_volts, nanofarads, watts) =
     each((48, 2_000, 100), (325, 540, 2_000), (560, 330, 3_000), (1_000, 680, 20_000))
-  board = Board { bus_volts: F64(bus_volts), nanofarads: F64(nanofarads) }
-  var rig = Rig {
-    hob: Hob.new(2, 2 * watts, Rating { bus_volts, nanofarads }),
-    kitchen: Kitchen.new(2, board),
-  }
-
-  for burner in 0..2 {
-    rig.kitchen.place(burner, steel_pot)
-    rig.hob.request(burner, watts)
-  }
-
+  pots = List.filled(2, (steel_pot, Watts(watts)))
+  var rig = Rig.with_rating(Rating { bus_volts, nanofarads }, 2 * watts, pots)
   for drawn in rig.run(1) { expect 0.78 < drawn / F64(watts) < 0.82 }
   expect rig.settles_at([watts, watts])
 }
@@ -141,13 +132,10 @@ test "a pan on the line comes and goes at random, and the other pots still avera
 
 // Runs some steps, with the third coil unreadable in the last of each `period`.
 fn Rig.run_with_interference(edit self, steps: Int, period: Int) -> List<F64> {
-  // This circuit has too much resistance to ring at all.
-  silent = Cookware { ..iron_pot, ohms: 1_000.0 }
-
   var means = List.filled(@hob.size(), 0.0)
   for step in 1..=steps {
     is_hit = step % period == 0
-    @kitchen.place(2, if is_hit { silent } else { iron_pot })
+    @kitchen.place(2, if is_hit { silent_pot } else { iron_pot })
     for burner, watts in @run(1) { means[burner] += watts / F64(steps) }
     expect (@hob.report(2).load == :unreadable) == is_hit
   }

@@ -3,17 +3,21 @@
 // that too.
 
 import hob { AwaySeconds, Hob, Report, Stage, Status, Watts }
-import hob/coils { Coils }
+import hob/coils { Coils, Rating }
 import hob/kitchen {
-  Cookware, Kitchen, aluminum_pot, bare_coil, iron_griddle, iron_pot, spoon, steel_pot,
+  Board, Cookware, Kitchen, aluminum_pot, bare_coil, iron_griddle, iron_pot, spoon, steel_pot,
 }
 
 pub const steps_per_second = 500
 
+// This circuit has too much resistance to ring at all.
+pub const silent_pot: Cookware = Cookware { ..iron_pot, ohms: 1_000.0 }
+
 pub data Rig { hob: Hob, kitchen: Kitchen }
 
-pub fn Rig.new(limit: Watts, burners: [(Cookware, Watts)]) -> Rig {
-  var rig = Rig { hob: Hob.new(burners.size, limit), kitchen: Kitchen.new(burners.size) }
+// Puts this hob in a kitchen, and gives each burner its cookware and its request.
+fn Rig.around(take hob: Hob, burners: [(Cookware, Watts)], board: Board = Board {}) -> Rig {
+  var rig = Rig { hob, kitchen: Kitchen.new(burners.size, board) }
   for burner, (cookware, watts) in burners {
     rig.kitchen.place(burner, cookware)
     rig.hob.request(burner, watts)
@@ -22,15 +26,24 @@ pub fn Rig.new(limit: Watts, burners: [(Cookware, Watts)]) -> Rig {
   rig
 }
 
+// This leaves the rating and the away time to `Hob.new`, so that its defaults are tested.
+pub fn Rig.new(limit: Watts, burners: [(Cookware, Watts)]) -> Rig {
+  Rig.around(Hob.new(burners.size, limit), burners)
+}
+
 pub fn Rig.iron_pots(limit: Watts, requests: [Watts]) -> Rig {
   Rig.new(limit, requests.map(watts => (iron_pot, watts)))
 }
 
-// One iron pot on 6,000 W, on a burner that's off.
-pub fn Rig.with_away_time(away_seconds: AwaySeconds) -> Rig {
-  var rig = Rig { hob: Hob.new(1, 6_000, away_seconds: away_seconds), kitchen: Kitchen.new(1) }
-  rig.kitchen.place(0, iron_pot)
-  rig
+// A rig whose board is just as it's rated.
+pub fn Rig.with_rating(rating: Rating, limit: Watts, burners: [(Cookware, Watts)]) -> Rig {
+  board = Board { bus_volts: F64(rating.bus_volts), nanofarads: F64(rating.nanofarads) }
+  Rig.around(Hob.new(burners.size, limit, rating), burners, board)
+}
+
+// One iron pot, on a burner that's off.
+pub fn Rig.with_away_time(away_seconds: AwaySeconds, limit: Watts = 6_000) -> Rig {
+  Rig.around(Hob.new(1, limit, away_seconds: away_seconds), [(iron_pot, 0)])
 }
 
 pub fn timed(watts: Int, seconds: Int) -> Stage { Stage { kind: :timed, watts, seconds } }
