@@ -6,7 +6,7 @@ import tasks
 import hob { Hob, Report }
 import hob/kitchen { bare_coil, iron_pot }
 
-import ./rig { Rig, heat }
+import ./rig { Rig, Tally, heat }
 
 // The burners whose reports say that they're first.
 fn Rig.firsts(self) -> List<Int> {
@@ -30,14 +30,13 @@ fn Rig.dal_first() -> Rig {
 }
 
 test "the first burner has its request in every step, and the others take turns with the rest" {
-  var rig = Rig.dal_first(), means = [0.0; 3]
+  var rig = Rig.dal_first(), tally = Tally.new(3)
   for _ in 1_001..=3_000 {
-    drawn = rig.run(1)
+    drawn = tally.step(edit rig)
     expect 0.97 < drawn[0] / 7_000.0 < 1.03 and (drawn[1] == 0.0) != (drawn[2] == 0.0)
-    for burner, watts in drawn { means[burner] += watts / 2_000.0 }
   }
 
-  for burner, grant in [7_000.0, 2_500.0, 2_500.0] { expect 0.97 < means[burner] / grant < 1.03 }
+  for burner, grant in [7_000.0, 2_500.0, 2_500.0] { expect tally.averages(burner, grant) }
 
   rig.hob.put_first(none)
   expect rig.grants() == [4_000, 4_000, 4_000] and rig.firsts() == []

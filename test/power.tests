@@ -7,7 +7,7 @@ import hob/kitchen { Cookware, bare_coil, iron_griddle, iron_pot, spoon, steel_p
 
 import ./rig {
   BelievedVolts, BigWatts, MainsVolts, ModestWatts, Move, Pause, Position, PotKind, Rig, ShelfPlace,
-  TurnWatts, mean_of, shelf, silent_pot, steps_per_second,
+  Tally, TurnWatts, mean_of, shelf, silent_pot, steps_per_second,
 }
 
 // Learning would hide a rating that's only a little wrong, so this looks at the first burst too.
@@ -119,36 +119,33 @@ test "a pan on the line comes and goes at random, and the other pots still avera
   var rig = Rig.new(7_000, [(iron_pot, 7_000), (steel_pot, 7_000), (borderline, 7_000)])
   _ = rig.run(500)
 
-  var granted = 0.0, drawn = [0.0, 0.0]
-  for _ in 0..20_000 {
-    watts = rig.run(1)
-    granted += F64(rig.hob.report(0).granted)
-    for burner in 0..2 { drawn[burner] += watts[burner] }
-  }
+  var tally = Tally.new(3)
+  for _ in 0..20_000 { _ = tally.step(edit rig) }
 
-  expect 2_600.0 < granted / 20_000.0 < 3_200.0
-  for total in drawn { expect 0.97 < total / granted < 1.03 }
+  grant = tally.mean_grant(0)
+  expect 2_600.0 < grant < 3_200.0
+  for burner in 0..2 { expect tally.averages(burner, grant) }
 }
 
 // Runs some steps, with the third coil unreadable in the last of each `period`.
-fn Rig.run_with_interference(edit self, steps: Int, period: Int) -> List<F64> {
-  var means = List.filled(@hob.size(), 0.0)
+fn Rig.run_with_interference(edit self, steps: Int, period: Int) -> Tally {
+  var tally = Tally.new(@hob.size())
   for step in 1..=steps {
     is_hit = step % period == 0
     @kitchen.place(2, if is_hit { silent_pot } else { iron_pot })
-    for burner, watts in @run(1) { means[burner] += watts / F64(steps) }
+    _ = tally.step(edit self)
     expect (@hob.report(2).load == :unreadable) == is_hit
   }
 
-  means
+  tally
 }
 
 test "pots average their grants beside a coil that's unreadable in a rhythm, and alternate after" {
   (period, grant) = each((3, 2_722.0), (10, 2_450.0), (2, 2_916.0))
   var rig = Rig.new(7_000, List.filled(3, (iron_pot, Watts(7_000))))
   _ = rig.run_with_interference(steps_per_second.round_up(period), period)
-  means = rig.run_with_interference((10 * steps_per_second).round_up(period), period)
-  for mean in means[..2] { expect 0.97 < mean / grant < 1.03 }
+  tally = rig.run_with_interference((10 * steps_per_second).round_up(period), period)
+  for burner in 0..2 { expect tally.averages(burner, grant) }
 
   rig.kitchen.place(2, iron_pot)
   _ = rig.run(steps_per_second)
@@ -163,14 +160,13 @@ test "a pot averages its grant though that swings between a few watts and all th
   var rig = Rig.new(most, [(cookware, most)])
   _ = rig.run(steps_per_second)
 
-  var granted = 0, drawn = 0.0
+  var tally = Tally.new(1)
   for step in 0..4 * steps_per_second {
     rig.hob.set_limit(if step % period == 0 { most } else { least })
-    drawn += rig.run(1)[0]
-    granted += rig.hob.report(0).granted
+    _ = tally.step(edit rig)
   }
 
-  expect 0.97 < drawn / F64(granted) < 1.03
+  expect tally.averages_grant(0)
 }
 
 type Change =

@@ -127,6 +127,34 @@ pub fn Rig.settles_at_grants(edit self, tolerance: F64) -> Bool {
   }
 }
 
+// The watts that each burner was granted, and really drew, added up over some steps.
+pub type Tally { pub readonly steps: Int = 0, granted: List<Int>, drawn: List<F64> }
+
+pub fn Tally.new(burners: Size) -> Tally {
+  Tally { granted: List.filled(burners, 0), drawn: List.filled(burners, 0.0) }
+}
+
+// Runs one step and adds it in. Returns what each coil really drew.
+pub fn Tally.step(edit self, edit rig: Rig) -> List<F64> {
+  drawn = rig.run(1)
+  @steps += 1
+  for burner, watts in drawn {
+    @granted[burner] += rig.hob.report(burner).granted
+    @drawn[burner] += watts
+  }
+
+  drawn
+}
+
+pub fn Tally.mean_grant(self, burner: Size) -> F64 { F64(@granted[burner]) / F64(@steps) }
+
+// Whether this burner drew within 3% of these watts, on average.
+pub fn Tally.averages(self, burner: Size, watts: F64) -> Bool {
+  0.97 < @drawn[burner] / F64(@steps) / watts < 1.03
+}
+
+pub fn Tally.averages_grant(self, burner: Size) -> Bool { @averages(burner, @mean_grant(burner)) }
+
 pub const shelf: [Cookware; 6] = [iron_pot, steel_pot, iron_griddle, aluminum_pot, spoon, bare_coil]
 
 pub type Position = Int where 0 <= it < 4

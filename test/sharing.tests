@@ -3,7 +3,7 @@
 import hob { Watts }
 import hob/kitchen { iron_griddle, iron_pot, steel_pot }
 
-import ./rig { Rig, shelf, steps_per_second }
+import ./rig { Rig, Tally, shelf, steps_per_second }
 
 test "each pot gets its request when there's enough" {
   var rig =
@@ -69,30 +69,29 @@ test "a request that changes in time with the turns starves nobody, though no gr
   var rig = Rig.new(7_000, List.filled(2, (iron_pot, Watts(7_000))))
   _ = rig.run(steps_per_second)
 
-  var means = [0.0, 0.0]
+  var tally = Tally.new(2)
   for step in 0..1_000 {
     rig.hob.request(1, if step % 2 == 0 { 4_000 } else { 7_000 })
-    drawn = rig.run(1)
-    for burner in 0..2 { means[burner] += drawn[burner] / 1_000.0 }
+    drawn = tally.step(edit rig)
 
     // The grants are steady, so they still alternate.
     expect (drawn[0] - drawn[1]).abs() > 800.0
   }
 
-  for mean in means { expect 0.97 < mean / 3_500.0 < 1.03 }
+  for burner in 0..2 { expect tally.averages(burner, 3_500.0) }
 }
 
 test "pots alternate within 100 rounds, though a ripple in the mains moves what a turn can be" {
   var rig = Rig.new(9_000, [(iron_pot, 9_000), (iron_griddle, 9_000), (steel_pot, 9_000)])
-  var means = [0.0; 3]
+  var tally = Tally.new(3)
   for step in 0..3_300 {
     rig.kitchen.board.bus_volts = if step % 3 == 0 { 480.0 } else { 615.0 }
-    drawn = rig.run(1)
-    if step < 300 { continue }
-
-    expect drawn.count(watts => watts == 0.0) == 1
-    for burner, watts in drawn { means[burner] += watts / 3_000.0 }
+    if step < 300 {
+      _ = rig.run(1)
+    } else {
+      expect tally.step(edit rig).count(watts => watts == 0.0) == 1
+    }
   }
 
-  for mean in means { expect 0.97 < mean / 3_000.0 < 1.03 }
+  for burner in 0..3 { expect tally.averages(burner, 3_000.0) }
 }
