@@ -1,6 +1,8 @@
 // The power that pots truly draw: as they start, as the mains changes, and while their grants keep
 // changing.
 
+import sim
+
 import hob { Watts }
 import hob/coils { Rating }
 import hob/kitchen { Cookware, bare_coil, iron_griddle, iron_pot, spoon, steel_pot }
@@ -169,70 +171,56 @@ test "a pot averages its grant though that swings between a few watts and all th
   expect tally.averages_grant(0)
 }
 
-type Change =
-  | neighbor(ShelfPlace)
-  | request(Position, BigWatts)
-  | limit(BigWatts)
-  | mains(MainsVolts)
-
-// Each change is followed by a step, and then by this many more.
-type Rhythm = List<(Change, Pause?)> where 1 <= it.size <= 8
-
-test "pots average within 3% of their grants, whatever changes around them in whatever rhythm" (
-  rhythm: Rhythm,
-) {
-  set_time_limit(120s)
-  var rig =
-    Rig.new(7_000, [iron_pot, steel_pot, iron_pot, iron_griddle].map(pot => (pot, Watts(7_000))))
+// Four pots with the same request, after their first second.
+fn Rig.four_pots(limit: Watts, request: Watts) -> Rig {
+  var rig = Rig.new(limit, [iron_pot, steel_pot, iron_pot, iron_griddle].map(pot => (pot, request)))
   _ = rig.run(steps_per_second)
+  rig
+}
 
-  var steps = 0, granted = [0.0; 3], drawn = [0.0; 3]
-  while steps < 4 * steps_per_second {
-    for (change, pause) in rhythm {
-      match change {
-        :neighbor(at) => rig.kitchen.place(3, shelf[at])
-        :request(burner, watts) => rig.hob.request(burner, watts)
-        :limit(watts) => rig.hob.set_limit(watts)
-        :mains(volts) => rig.kitchen.board.bus_volts = F64(volts)
-      }
-
-      held = 1 + (pause else 0)
-      means = rig.run(held)
-      for burner in 0..3 {
-        granted[burner] += F64(rig.hob.report(burner).granted * held)
-        drawn[burner] += means[burner] * F64(held)
-      }
-
-      steps += held
+// Makes these moves over and over, for at least these seconds. Each is followed by one step, and
+// then by its pause.
+fn Rig.repeat(edit self, rhythm: [(Move, Pause?)], seconds: Int) -> Tally {
+  var tally = Tally.new(@hob.size())
+  while tally.steps < seconds * steps_per_second {
+    for (move, pause) in rhythm {
+      @make(move)
+      for _ in 0..=(pause else 0) { _ = tally.step(edit self) }
     }
   }
 
-  for burner in 0..3 { expect 0.97 < drawn[burner] / granted[burner] < 1.03 }
+  tally
+}
+
+// The parts of each move, and its pause.
+type Beats = List<(ShelfPlace, Position, BigWatts, MainsVolts, Pause?)> where 1 <= it.size <= 8
+
+test "pots average within 3% of their grants, whatever changes around them in whatever rhythm" (
+  beats: Beats,
+) {
+  set_time_limit(120s)
+  rhythm = beats.map(((at, burner, watts, volts, pause)) => {
+    moves = [
+      Move.place(3, at),
+      :request(burner, u16(watts)),
+      :set_limit(u16(watts)),
+      :set_mains(volts),
+    ]
+    (sim.one_of(moves), pause)
+  })
+
+  var rig = Rig.four_pots(limit: 7_000, request: 7_000)
+  tally = rig.repeat(rhythm, seconds: 4)
+  for burner in 0..3 { expect tally.averages_grant(burner) }
 }
 
 type Firsts = List<(Position?, Pause?)> where 1 <= it.size <= 6
 
 test "pots average within 3% of their grants, whichever is put first in whatever rhythm" (
-  rhythm: Firsts,
+  firsts: Firsts,
 ) {
   set_time_limit(120s)
-  var rig =
-    Rig.new(9_000, [iron_pot, steel_pot, iron_pot, iron_griddle].map(pot => (pot, Watts(5_000))))
-  _ = rig.run(steps_per_second)
-
-  var steps = 0, granted = [0.0; 4], drawn = [0.0; 4]
-  while steps < 2 * steps_per_second {
-    for (first, pause) in rhythm {
-      rig.hob.put_first(first)
-      held = 1 + (pause else 0)
-      for burner, mean in rig.run(held) {
-        granted[burner] += F64(rig.hob.report(burner).granted * held)
-        drawn[burner] += mean * F64(held)
-      }
-
-      steps += held
-    }
-  }
-
-  for burner in 0..4 { expect 0.97 < drawn[burner] / granted[burner] < 1.03 }
+  var rig = Rig.four_pots(limit: 9_000, request: 5_000)
+  tally = rig.repeat(firsts.map(((first, pause)) => (Move.put_first(first), pause)), seconds: 2)
+  for burner in 0..4 { expect tally.averages_grant(burner) }
 }

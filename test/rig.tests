@@ -177,11 +177,14 @@ pub type BelievedVolts = Int where 374 <= it <= 1_120
 // A number of steps in which nothing changes.
 pub type Pause = Int where 0 <= it <= 400
 
+// Anything that can happen to a rig. A test that wants only some moves, or more of some, draws
+// their parts and picks with `sim.one_of`. A `where` on this type would give it less varied runs.
 pub type Move =
   | place(Position, ShelfPlace)
   | request(Position, u16)
   | set_limit(u16)
   | put_first(Position?)
+  | set_mains(BelievedVolts)
   | wait(u8)
 
 pub fn Rig.make(edit self, move: Move) {
@@ -190,6 +193,7 @@ pub fn Rig.make(edit self, move: Move) {
     :request(burner, watts) => @hob.request(burner, watts)
     :set_limit(watts) => @hob.set_limit(watts)
     :put_first(burner) => @hob.put_first(burner)
+    :set_mains(volts) => @kitchen.board.bus_volts = F64(volts)
     :wait(steps) => _ = @run(steps)
   }
 }
