@@ -1,5 +1,7 @@
 // A hob's settings and reports. Each of its other subjects has a file in test/.
 
+import sim
+
 import ./kitchen { bare_coil, iron_griddle, iron_pot, steel_pot }
 import ./test/rig { BelievedVolts, BigWatts, Move, Pause, Position, PotKind, Rig, shelf }
 
@@ -172,11 +174,8 @@ fn Watch.run(edit self, edit rig: Rig, steps: Int) {
 
 type Pots = List<(PotKind, BigWatts)> where 4 <= it.size <= 9
 
-// Most moves change the grants. A big request or a sag in the mains often only cools the turns.
-type Upset = move(Move) | big_request(Position, BigWatts) | mains(BelievedVolts)
-
-// Each upset is followed by this many steps, if any.
-type Upsets = List<(Upset, Pause?)> where it.size <= 8
+// Any move, the parts of two others that may be made instead, and a pause.
+type Upsets = List<(Move, Position, BigWatts, BelievedVolts, Pause?)> where it.size <= 8
 
 test "no report is off for longer, whatever changes the grants or the turns" (
   pots: Pots,
@@ -187,13 +186,10 @@ test "no report is off for longer, whatever changes the grants or the turns" (
   var rig = Rig.new(2 * limit, pots.map(((kind, watts)) => (shelf[kind], Watts(watts))))
   var watch = Watch { sharing: rig.sharing() }
   watch.run(edit rig, 84 * pots.size)
-  for (upset, pause) in upsets {
-    match upset {
-      :move(:wait(steps)) => watch.run(edit rig, steps)
-      :move(move) => rig.make(move)
-      :big_request(burner, watts) => rig.hob.request(burner, watts)
-      :mains(volts) => rig.kitchen.board.bus_volts = F64(volts)
-    }
+  for (any_move, burner, watts, volts, pause) in upsets {
+    // Most moves change the grants. A big request or a sag in the mains often only cools the turns.
+    move = sim.one_of([any_move, :request(burner, u16(watts)), :set_mains(volts)])
+    if move is :wait(steps) { watch.run(edit rig, steps) } else { rig.make(move) }
 
     watch.look_at(rig)
     watch.run(edit rig, pause else 0)
