@@ -28,6 +28,20 @@ test "only a timed stage may have no watts, and the first fault is the one that'
   expect "{Refusal.heat_without_watts(2)}" == "stage 2 is a heat stage of 0 W"
 }
 
+fn refusal_of(stages: [Stage]) -> Text {
+  _ = Plan.new(stages) catch refusal { return "{refusal}" }
+  panic("the plan was accepted")
+}
+
+test "a refusal says what's wrong, and tells of a stage's seconds before its watts" {
+  negative = Stage { kind: :timed, watts: -1, seconds: 1 }
+  expect refusal_of([]) == "a plan needs at least one stage"
+  expect refusal_of(List.filled(9, simmer)) == "a plan can't have more than 8 stages"
+  expect refusal_of([negative]) == "stage 1 has watts that are negative or too large"
+  expect refusal_of([simmer, Stage { ..negative, seconds: 0 }])
+    == "stage 2 has to last from 1 to 86400 s"
+}
+
 test "a heat stage's excess isn't carried over" {
   var plan = Plan.new(List.filled(2, Stage { kind: :heat, watts: 7, seconds: 1 }))
   for _ in 0..584 { plan.count_step(6) }

@@ -1,9 +1,12 @@
 // A burner switches itself off when its pot stays away.
 
-import hob { Report }
+import sim
+import tasks
+
+import hob { Hob, Progress, Report }
 import hob/kitchen { aluminum_pot, bare_coil, iron_pot, spoon, steel_pot }
 
-import ./rig { Rig, silent_pot, timed }
+import ./rig { Rig, heat, silent_pot, timed }
 
 test "a burner is abandoned after two minutes without a pot, and stays cold until a new request" {
   var rig = Rig.new(6_000, [(iron_pot, 5_000), (bare_coil, 0)])
@@ -72,4 +75,38 @@ test "a plan goes on if its pot is back within the away time, and is dropped a s
     for _ in 1_400..=1_999 { expect rig.run(1)[0] > 3_900.0 }
     rig.stays_off(1, :finished)
   }
+}
+
+test "a plan that's waiting out a power cut is abandoned if its pot stays away" {
+  var rig = Rig.with_away_time(2, limit: 5_000)
+  rig.hob.follow(0, [heat(5_000, 4)])
+  _ = rig.run(500)
+  rig.kitchen.board.bus_volts = 0.0
+  _ = rig.run(500)
+  rig.kitchen.place(0, bare_coil)
+  _ = rig.run(999)
+  expect rig.hob.report(0).status == :following(Progress { stage: 1, seconds_left: 3 })
+  rig.stays_off(1, :abandoned)
+
+  rig.kitchen.board.bus_volts = 560.0
+  rig.kitchen.place(0, iron_pot)
+  rig.stays_off(500, :abandoned)
+}
+
+test "an away time of 0 s, or of over an hour, is out of range" {
+  away_seconds = each(0, 3_601)
+  sim.allow_panics(1)
+  expect tasks.isolated(() => {
+    _ = Hob.new(1, 5_000, away_seconds: away_seconds)
+  }) fails tasks.StopReport { reason: :panic, .. }
+}
+
+test "an away time of an hour is kept to the step" {
+  set_time_limit(120s)
+  var rig = Rig.with_away_time(3_600, limit: 5_000)
+  rig.kitchen.place(0, bare_coil)
+  rig.hob.request(0, 5_000)
+  _ = rig.run(1_799_999)
+  expect rig.hob.report(0).status == :by_hand
+  rig.stays_off(1, :abandoned)
 }

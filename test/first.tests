@@ -4,9 +4,9 @@ import sim
 import tasks
 
 import hob { Hob, Report }
-import hob/kitchen { bare_coil, iron_pot }
+import hob/kitchen { bare_coil, iron_griddle, iron_pot }
 
-import ./rig { Rig, Tally, heat }
+import ./rig { Rig, Tally, heat, mean_of }
 
 // The burners whose reports say that they're first.
 fn Rig.firsts(self) -> List<Int> {
@@ -122,6 +122,21 @@ test "a heat stage ends sooner on the first burner, which is still first when it
     rig.stays_off(1, :finished)
     expect rig.grants() == [0, 6_000] and rig.hob.report(0).is_first == is_first
   }
+}
+
+test "a first burner holds watts that its pot can't take, and a heat stage counts them" {
+  var rig = Rig.new(12_000, [(iron_griddle, 0), (iron_pot, 7_000)])
+  rig.hob.put_first(0)
+  rig.hob.follow(0, [heat(12_000, 2)])
+  rig.grants_for(500, [12_000, 0])
+  drawn = List.filled_by(500, _ => {
+    rig.grants_for(1, [12_000, 0])
+    rig.kitchen.watts(0)
+  })
+
+  expect 6_850.0 <= mean_of(drawn) <= 7_050.0
+  rig.grants_for(1, [0, 7_000])
+  expect rig.hob.report(0).status == :finished
 }
 
 test "putting a burner first doesn't start the away time again, or switch it back on" {

@@ -133,6 +133,20 @@ test "on half its watts a heat stage takes twice as long, and a timed one doesn'
   expect rig.hob.report(0).status == :finished
 }
 
+test "two heat stages share the supply, and the longer one has it all once the other has finished" {
+  var rig = Rig.iron_pots(6_000, [0, 0])
+  rig.hob.follow(0, [heat(6_000, 1)])
+  rig.hob.follow(1, [heat(6_000, 2)])
+  rig.grants_for(1_000, [3_000, 3_000])
+  expect rig.hob.report(1).status == :following(Progress { stage: 1, seconds_left: 2 })
+
+  rig.grants_for(1, [0, 6_000])
+  expect rig.hob.report(0).status == :finished
+  rig.grants_for(499, [0, 6_000])
+  rig.grants_for(1, [0, 0])
+  expect rig.hob.report(1).status == :finished
+}
+
 test "a heat stage waits out a limit of 0 W, and tells its seconds at the present grant" {
   var rig = Rig.new(6_000, [(iron_pot, 0)])
   rig.hob.follow(0, [heat(4_000, 2)])
@@ -157,6 +171,13 @@ test "a timed stage waits out a limit of 0 W" {
 
   rig.hob.set_limit(5_000)
   rig.grants_for(1_000, [3_000])
+  rig.stays_off(1, :finished)
+}
+
+test "a timed stage ends on time on a limit of 1 W" {
+  var rig = Rig.with_stage(timed(3_000, 2))
+  rig.hob.set_limit(1)
+  rig.grants_for(1_000, [1])
   rig.stays_off(1, :finished)
 }
 
@@ -211,6 +232,17 @@ test "with a dead bus sensor, a heat stage only makes up for its slow start" {
   var rig = Rig.with_stage(heat(5_000, 2))
   rig.kitchen.board.stuck_bus_reading = 0
   expect 1_001 <= rig.run_stage() <= 1_015
+}
+
+test "with a dead bus sensor, a heat stage counts what a stuck meter shows, up to its grant" {
+  (stuck_meter_watts, last_step) = each((9_000.0, 1_000), (2_500.0, 2_000))
+  var rig = Rig.with_stage(heat(5_000, 2))
+  rig.kitchen.board = Board { stuck_bus_reading: 0, stuck_meter_watts }
+
+  // A meter that sticks low may add a tenth, which `Rig.run` doesn't allow for.
+  for _ in 0..last_step { expect rig.step()[0] <= 5_000.0 * 1.1 * 1.03 }
+  expect rig.shows(stage: 1, seconds_left: 0)
+  rig.stays_off(1, :finished)
 }
 
 test "with a dead meter, a heat stage ends on time" {

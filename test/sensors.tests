@@ -48,6 +48,15 @@ test "a meter that sticks just under the grant adds a tenth at most, and is stil
   expect rig.hob.report(0).actual == 4_900
 }
 
+test "a meter that sticks high cuts the power to a quarter, or a sixteenth if the bus reads double" {
+  (reading, least, most) = each((560, 1_230.0, 1_290.0), (1_120, 305.0, 330.0))
+  var rig = Rig.new(5_000, [(iron_pot, 5_000)])
+  rig.kitchen.board = Board { stuck_meter_watts: 5_100.0, stuck_bus_reading: u32(reading) }
+  _ = rig.run(8_000)
+  expect least <= rig.run(100)[0] <= most
+  expect rig.hob.report(0).actual == 5_100
+}
+
 test "a meter that reads 55% adds a tenth at most" {
   var rig = Rig.new(5_000, [(iron_pot, 5_000)])
   rig.kitchen.board.meter_gain = 0.55
