@@ -1,13 +1,16 @@
 // What's taken for a pot and heated, and what stays cold.
 
+import math { tau }
 import sim
 import tasks
 
-import hob { Report }
-import hob/coils { Nanofarads, Rating }
-import hob/kitchen { Cookware, aluminum_pot, bare_coil, iron_griddle, iron_pot, spoon, steel_pot }
+import hob { Progress, Report }
+import hob/coils { Coils, Nanofarads, Rating, Ring }
+import hob/kitchen {
+  Board, Cookware, aluminum_pot, bare_coil, iron_griddle, iron_pot, spoon, steel_pot,
+}
 
-import ./rig { Rig }
+import ./rig { Rig, steps_per_second, timed }
 
 // One burner that asks for 3,000 W.
 fn Rig.with_capacitor(nanofarads: Int, cookware: Cookware) -> Rig {
@@ -28,11 +31,59 @@ test "a pan whose Q is just under 10 is heated, and one that's just over stays c
   expect rig.settles_at([3_000, 0])
 }
 
+test "a pan that's only found now and then keeps its burner on, and stalls its plan" {
+  var rig = Rig.with_away_time(2)
+  rig.kitchen.place(0, Cookware { microhenries: 75.0, ohms: 1.173, is_suitable: true })
+  rig.hob.follow(0, [timed(3_000, 2)])
+  expect 0.0 < rig.run(20 * steps_per_second)[0] < 60.0
+  expect rig.hob.report(0).status == :following(Progress { stage: 1, seconds_left: 2 })
+}
+
 test "a coil whose ring can't be read isn't driven" {
   var rig = Rig.new(5_000, [(iron_pot, 5_000)])
   expect rig.settles_at([5_000])
   rig.kitchen.board.noise_counts = 200
   expect rig.run(50) == [0.0] and rig.hob.report(0).load == :unreadable
+}
+
+// Adds a drift of this many counts over a ring, and a hum of this many at 25 kHz.
+type UnsteadyConverter { drift: F64 = 0.0, hum: F64 = 0.0, phase: F64 = 0.0 }
+
+UnsteadyConverter is Coils {
+  forward read_bus_volts, read_milliwatts, drive
+
+  fn ping(self, burner: Size) -> Ring {
+    var ring = Coils.ping(burner)
+    for at, edit sample in ring {
+      error = @drift * F64(at) / 128.0 + @hum * (@phase + tau * F64(at) / 40.0).sin()
+      sample = i16((F64(sample) + error).to_int_clamped(-2_048, 2_047))
+    }
+
+    ring
+  }
+}
+
+// How many of 500 steps drive this cookware. It's marked as suitable so that the kitchen allows
+// that.
+fn bursts_through(converter: UnsteadyConverter, cookware: Cookware) -> Int {
+  var rig = Rig.new(5_000, [(Cookware { ..cookware, is_suitable: true }, 3_000)]), bursts = 0
+  for step in 0..500 {
+    with Coils = edit rig.kitchen {
+      // A hum isn't in time with the pings.
+      with Coils = UnsteadyConverter { ..converter, phase: F64(step) } { rig.hob.step() }
+    }
+
+    if rig.kitchen.burst(0) is not none { bursts += 1 }
+  }
+
+  bursts
+}
+
+test "a large drift or hum gets a spoon or aluminum driven, as the README warns" {
+  expect bursts_through(UnsteadyConverter { drift: -800.0 }, spoon) > 0
+  expect bursts_through(UnsteadyConverter { drift: -600.0 }, spoon) == 0
+  expect bursts_through(UnsteadyConverter { hum: 200.0 }, aluminum_pot) > 0
+  expect bursts_through(UnsteadyConverter { hum: 150.0 }, aluminum_pot) == 0
 }
 
 test "a lifted pot loses its power in the next step, and gets it again when it's put back" {
@@ -53,6 +104,23 @@ test "swapping pots in the middle of a burst doesn't overdraw the supply" {
   expect rig.settles_at([6_000])
   rig.kitchen.place(0, iron_griddle)
   expect rig.run(5)[0] < 6_060.0
+}
+
+test "the burst that finishes after a lift can be far over the limit" {
+  // This pot is driven at almost the bare coil's resonance.
+  var rig =
+    Rig.new(5_000, [(Cookware { microhenries: 150.0, ohms: 4.0, is_suitable: true }, 5_000)])
+  _ = rig.run(steps_per_second)
+  rig.kitchen.place(0, bare_coil)
+  expect 30_000.0 < rig.kitchen.watts(0) < 50_000.0
+}
+
+test "the burst that finishes after a swap can be over the limit, and below the new resonance" {
+  var rig = Rig.new(6_000, [(iron_griddle, 6_000)])
+  _ = rig.run(steps_per_second)
+  rig.kitchen.place(0, steel_pot)
+  expect 11_500.0 < rig.kitchen.watts(0) < 12_500.0
+  expect rig.kitchen.burst(0) is some(burst) and F64(burst.hertz) < Board {}.resonance(steel_pot)
 }
 
 test "a rating over 2,000 nF is out of range" {

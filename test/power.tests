@@ -83,6 +83,14 @@ test "the end of a brownout doesn't overdraw the supply, even if the meter has j
   expect 4_850.0 < mean_of(rig.record(1)) < 5_150.0
 }
 
+test "a brownout to 374 V gives all of the grant, and one to 373 V gives 44%" {
+  (volts, watts) = each((374.0, 3_000), (373.0, 1_333))
+  var rig = Rig.new(5_000, [(iron_pot, 3_000)])
+  _ = rig.run(steps_per_second)
+  rig.kitchen.board.bus_volts = volts
+  expect rig.settles_at([watts])
+}
+
 type Mains = List<(BelievedVolts, u8)> where it.size <= 8
 
 test "a rise in the mains is allowed for at once, in a turn and in what it leaves over" (
