@@ -8,7 +8,7 @@ import hob/coils { Rating }
 import hob/kitchen { Cookware, bare_coil, iron_griddle, iron_pot, spoon, steel_pot }
 
 import ./rig {
-  BelievedVolts, BigWatts, MainsVolts, ModestWatts, Move, Pause, Position, PotKind, Rig, ShelfPlace,
+  BelievedVolts, BigWatts, EasyWatts, MainsVolts, Move, Pause, Position, PotKind, Rig, ShelfPlace,
   Tally, TurnWatts, mean_of, shelf, silent_pot, steps_per_second,
 }
 
@@ -35,7 +35,7 @@ test "rationed pots rise from 80% of their grants, to 97% in 50 steps and 99% in
   for drawn in rig.run(60 * pots) { expect 0.99 < drawn / grant < 1.01 }
 }
 
-type Stove = List<(PotKind, ModestWatts)> where it.size <= 5
+type Stove = List<(PotKind, EasyWatts)> where it.size <= 5
 
 test "any pots are within 1% and 0.2 W of their grants after 100 rounds" (
   stove: Stove,
@@ -47,7 +47,7 @@ test "any pots are within 1% and 0.2 W of their grants after 100 rounds" (
   expect rig.settles_at_grants(0.2)
 }
 
-test "what was learned in a brownout doesn't overdraw the supply after a power cut" {
+test "a rise in the mains during a limit of 0 W doesn't overdraw the supply afterward" {
   var rig = Rig.new(5_000, [(iron_pot, 5_000)])
   rig.kitchen.board.bus_volts = 450.0
   expect rig.settles_at([5_000])
@@ -59,7 +59,7 @@ test "what was learned in a brownout doesn't overdraw the supply after a power c
   expect rig.settles_at([5_000])
 }
 
-test "a burner that was off, or had no pot, forgets the brownout too" {
+test "a burner that was off, or had no pot, starts again at 80%, though the mains has risen" {
   var rig = Rig.new(5_000, [(iron_pot, 5_000)])
   rig.kitchen.board.bus_volts = 450.0
   expect rig.settles_at([5_000])

@@ -166,7 +166,7 @@ pub type PotKind = Int where 0 <= it < 3
 pub type BigWatts = Int where 2_000 <= it <= 7_000
 
 // Even the griddle can take this much when the mains is at its lowest.
-pub type ModestWatts = Int where 0 <= it <= 5_000
+pub type EasyWatts = Int where 0 <= it <= 5_000
 pub type TurnWatts = Int where 1_000 <= it <= 5_000
 
 pub type MainsVolts = Int where 480 <= it <= 615

@@ -3,9 +3,7 @@
 import hob { Watts }
 import hob/kitchen { Board, bare_coil, iron_pot, steel_pot }
 
-import ./rig {
-  BelievedVolts, ModestWatts, PotKind, Rig, TurnWatts, mean_of, shelf, steps_per_second,
-}
+import ./rig { BelievedVolts, EasyWatts, PotKind, Rig, TurnWatts, mean_of, shelf, steps_per_second }
 
 type MeterError = Int where -10 <= it <= 10
 type Queue = List<PotKind> where 2 <= it.size <= 5
@@ -118,7 +116,7 @@ test "wrong sensors move the true power as far as the README says" {
 }
 
 type MeterFault = dead | stuck(u16) | percent(u8) | offset(i8)
-type Faults = List<(MeterFault, BelievedVolts, ModestWatts)> where it.size <= 8
+type Faults = List<(MeterFault, BelievedVolts, EasyWatts)> where it.size <= 8
 
 // The other 3% is for noise, as in `Rig.run`.
 test "no run of meter faults, on any mains, gives a pot over a tenth more than its grant" (
