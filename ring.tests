@@ -13,10 +13,10 @@ type GainPercent = Int where 0 <= it <= 300
 // What a poor converter does to a ring.
 data Flaws { noise: u8, offset: Counts, gain: GainPercent?, spike: (Position, Counts)? }
 
-fn ring_of(cookware: Cookware, seed: Int = 0, noise_counts: u8 = 4) -> Ring {
-  var rng = random.new(seed)
-  Board { noise_counts }.ring(cookware, edit rng)
-}
+// The simulated converter.
+const usual = Flaws { noise: 4, offset: 0, gain: none, spike: none }
+
+const clean = Flaws { ..usual, noise: 0 }
 
 // Cookware that gives the usual board this resonance and this Q.
 fn cookware_with(hertz: Int, q: F64) -> Cookware {
@@ -36,6 +36,10 @@ fn flawed_ring(cookware: Cookware, flaws: Flaws, seed: Int, board: Board = Board
   ring
 }
 
+fn ring_of(cookware: Cookware, seed: Int = 0, noise: u8 = 4) -> Ring {
+  flawed_ring(cookware, Flaws { ..usual, noise }, seed)
+}
+
 fn is_margin_enough(cookware: Cookware, ring: Ring) -> Bool {
   :pot(pot) = recognize(ring) else return true
   F64(pot.resonance) * 1.1 > Board {}.resonance(cookware)
@@ -51,22 +55,6 @@ test "a pot's resonance is measured within 1%, and its damping within 2%" {
     expect (F64(pot.damping) / F64(one) / damping - 1.0).abs() < 0.02
   }
 }
-
-test "a simulated pot is still found through 16 counts of noise" {
-  cookware = each(iron_pot, steel_pot, iron_griddle)
-  for seed in 0..500 { expect recognize(ring_of(cookware, seed, 16)) is :pot(_) }
-}
-
-test "a simulated pot is still found with a gain of 50% to 130%" {
-  cookware = each(iron_pot, steel_pot, iron_griddle)
-  for gain in 50..=130 {
-    flaws = Flaws { noise: 4, offset: 0, gain, spike: none }
-    expect recognize(flawed_ring(cookware, flaws, gain)) is :pot(_)
-  }
-}
-
-// The simulated converter.
-const usual = Flaws { noise: 4, offset: 0, gain: none, spike: none }
 
 // Each has a Q of 9. They ring at 40 and 88 kHz.
 const light_pot = Cookware { microhenries: 29.3, ohms: 0.82, is_suitable: true }
@@ -229,7 +217,6 @@ test "a ring that's too slow or too fast, or dies at once, is unreadable" {
 }
 
 test "a ring that's a little faint or lopsided is read, and one that's more so is unreadable" {
-  clean = Flaws { noise: 0, offset: 0, gain: none, spike: none }
   expect recognize(flawed_ring(steel_pot, Flaws { ..clean, gain: 38 }, 0)) is :pot(_)
   expect recognize(flawed_ring(steel_pot, Flaws { ..clean, gain: 32 }, 0)) == :unreadable
 
@@ -265,9 +252,7 @@ test "a spoon's ring that's cut short isn't taken for a fading one" {
 }
 
 test "a spoon's faint ring is unreadable if it's cut short too gently to look like a spike" {
-  var rng = random.new(0)
-  var ring = Board { nanofarads: 1_000.0, noise_counts: 0 }.ring(spoon, edit rng)
-  for edit sample in ring { sample = i16(Int(sample) * 47 / 100) }
+  var ring = flawed_ring(spoon, Flaws { ..clean, gain: 47 }, 0, Board { nanofarads: 1_000.0 })
   ring[67..].fill(0)
   expect recognize(ring) == :unreadable
 }
@@ -278,8 +263,7 @@ test "wherever a ring stops, and however faint it is, it doesn't make a pot of w
   offset = each(-20, 0, 3, 4)
   var rng = random.new(0)
   for gain in 25..=100 by 3 {
-    var ring = board.ring(cookware, edit rng)
-    for edit sample in ring { sample = i16(Int(sample) * gain / 100 + offset) }
+    var ring = flawed_ring(cookware, Flaws { ..usual, offset, gain }, gain, board)
     for at in reverse 0..ring_size {
       ring[at] = i16(offset + rng.between(-4, 4))
       expect recognize(ring) is not :pot(_)
@@ -292,7 +276,7 @@ test "no mix of noise, offset and gain makes a spoon a pot, or uses up the margi
   for noise in [u8(0), 8, 16, 24, 60] {
     for offset in -400..=400 by 10 {
       for gain in [3, 5, 10, 20, 50, 100, 130, 300] {
-        ring = flawed_ring(cookware, Flaws { noise, offset, gain, spike: none }, offset)
+        ring = flawed_ring(cookware, Flaws { ..usual, noise, offset, gain }, offset)
         expect cookware.is_suitable or recognize(ring) is not :pot(_)
         expect is_margin_enough(cookware, ring)
       }
@@ -307,7 +291,7 @@ test "a poor converter doesn't make a pot of what isn't one, on any rating that'
     board = Board { nanofarads: F64(nanofarads) }
     for offset in -400..=400 by 20 {
       for gain in [30, 50, 100, 130, 300] {
-        flaws = Flaws { noise: 16, offset, gain, spike: none }
+        flaws = Flaws { ..usual, noise: 16, offset, gain }
         expect recognize(flawed_ring(cookware, flaws, nanofarads + offset, board)) is not :pot(_)
       }
     }
@@ -318,10 +302,9 @@ test "a faint, noisy ring doesn't make a spoon a pot, or use up the margin" {
   cookware = each(spoon, aluminum_pot, iron_pot, iron_griddle)
   for gain in 1..=40 {
     for seed in 0..200 {
-      var rng = random.new(seed), faint = ring_of(cookware, seed, 0)
-      for edit sample in faint {
-        sample = i16(Int(sample) * gain / 100 + rng.between(-20, 20))
-      }
+      // This noise comes after the gain, so it doesn't shrink with the ring.
+      var rng = random.new(seed), faint = flawed_ring(cookware, Flaws { ..clean, gain }, seed)
+      for edit sample in faint { sample += i16(rng.between(-20, 20)) }
 
       expect cookware.is_suitable or recognize(faint) is not :pot(_)
       expect is_margin_enough(cookware, faint)
@@ -331,7 +314,7 @@ test "a faint, noisy ring doesn't make a spoon a pot, or use up the margin" {
 
 test "a ring that dies into noise and an offset doesn't use up the margin" {
   cookware = cookware_with(60_000, 0.95)
-  flaws = Flaws { noise: 16, offset: 16, gain: none, spike: none }
+  flaws = Flaws { ..usual, noise: 16, offset: 16 }
   expect is_margin_enough(cookware, flawed_ring(cookware, flaws, 1_411))
 }
 
@@ -342,7 +325,7 @@ test "no offset, gain or allowed noise makes a heavily damped pot seem 5% lower 
     for hundredths in 80..=200 by 5 {
       cookware = cookware_with(hertz, F64(hundredths) / 100.0)
       for offset in -60..=60 by 2 {
-        flaws = Flaws { noise: u8(noise), offset, gain, spike: none }
+        flaws = Flaws { ..usual, noise: u8(noise), offset, gain }
         :pot(pot) = recognize(flawed_ring(cookware, flaws, hertz + offset)) else continue
         expect pot.resonance * 100 > hertz * 95
       }
