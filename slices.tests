@@ -1,15 +1,11 @@
-fn supply_for(asks: [Watts], limit: Watts) -> Supply {
-  var mains = Supply.new(asks.size, limit)
-  for burner, ask in asks { mains.ask(burner, ask) }
-  mains
-}
+import ./supply { supply_for }
 
 // One whole round of slices, starting at any of them.
 fn round(asks: [Watts], limit: Watts, peak: Watts, start: u32 = 0) -> List<List<Watts>> {
-  mains = supply_for(asks, limit)
-  List.filled_by(round_size(mains), number => {
+  supply = supply_for(asks, limit)
+  List.filled_by(round_size(supply), number => {
     var slice = List<Watts>.filled(asks.size, 0)
-    deal(mains, max(peak, mains.level), u64(number + start), edit slice)
+    deal(supply, max(peak, supply.level), u64(number + start), edit slice)
     slice
   })
 }
@@ -33,10 +29,10 @@ test "every round gives each burner exactly its grant" (
   peak: Watts,
   start: u32,
 ) {
-  mains = supply_for(asks, limit)
+  supply = supply_for(asks, limit)
   slices = round(asks, limit, peak, start)
   for burner in 0..asks.size {
-    expect slices.sum(slice => slice[burner]) == mains.granted(burner) * slices.size
+    expect slices.sum(slice => slice[burner]) == supply.granted(burner) * slices.size
   }
 }
 
@@ -46,11 +42,11 @@ test "the first burner has its grant in every slice, even if it's short, and the
     (6_000, [[5_000, 0, 0, 1_000], [5_000, 0, 0, 1_000]]),
   )
 
-  var mains = supply_for([7_000, 7_000, 7_000, 1_000], limit), slice = List<Watts>.filled(4, 0)
-  mains.put_first(0)
-  expect round_size(mains) == 2
+  var supply = supply_for([7_000, 7_000, 7_000, 1_000], limit), slice = List<Watts>.filled(4, 0)
+  supply.put_first(0)
+  expect round_size(supply) == 2
   for number, watts in expected {
-    deal(mains, 7_000, u64(number), edit slice)
+    deal(supply, 7_000, u64(number), edit slice)
     expect slice.map(each => Int(each)) == watts
   }
 }

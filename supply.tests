@@ -1,5 +1,11 @@
 type FewWatts = Int where 0 <= it <= 2_000
 
+pub fn supply_for(asks: [Watts], limit: Watts) -> Supply {
+  var supply = Supply.new(asks.size, limit)
+  supply.ask_all(burner => asks[burner])
+  supply
+}
+
 fn grants(asks: [Int], limit: Watts) -> List<Int> { grants_with_first(asks, limit, none) }
 
 fn grants_with_first(asks: [Int], limit: Watts, first: Size?) -> List<Int> {

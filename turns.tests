@@ -1,13 +1,9 @@
-fn supply_for(asks: [Watts], limit: Watts) -> Supply {
-  var mains = Supply.new(asks.size, limit)
-  mains.ask_all(burner => asks[burner])
-  mains
-}
+import ./supply { supply_for }
 
 // Deals some slices, and returns them.
-fn Turns.run(edit self, mains: Supply, max_peak: Watts, count: Size) -> List<List<Watts>> {
+fn Turns.run(edit self, supply: Supply, max_peak: Watts, count: Size) -> List<List<Watts>> {
   List.filled_by(count, _ => {
-    @deal(mains, max_peak)
+    @deal(supply, max_peak)
     @slice
   })
 }
@@ -19,27 +15,27 @@ test "turns stop when the grants change, and start when they've been steady for 
     ([6_000, 6_000, 0], 4_000),
     ([0, 6_000, 6_000], 4_000),
   ] {
-    mains = supply_for(asks.map(ask => Watts(ask)), limit)
-    grants = List.filled_by(3, burner => mains.granted(burner))
-    for slice in turns.run(mains, limit, 160) { expect slice == grants }
-    for slice in turns.run(mains, limit, 1_001) { expect slice.sorted() == [0, 0, limit] }
+    supply = supply_for(asks.map(ask => Watts(ask)), limit)
+    grants = List.filled_by(3, burner => supply.granted(burner))
+    for slice in turns.run(supply, limit, 160) { expect slice == grants }
+    for slice in turns.run(supply, limit, 1_001) { expect slice.sorted() == [0, 0, limit] }
   }
 }
 
 test "a turn cools at once, and only gets hotter again in the next spell" {
-  mains = supply_for([6_000, 6_000], 6_000)
+  supply = supply_for([6_000, 6_000], 6_000)
   var turns = Turns.new(2)
-  _ = turns.run(mains, 6_000, 162)
-  expect turns.run(mains, 4_000, 1)[0][0] == 4_000
-  for slice in turns.run(mains, 6_000, 157) { expect slice.sorted() == [2_000, 4_000] }
-  expect turns.run(mains, 6_000, 2) == [[6_000, 0], [0, 6_000]]
+  _ = turns.run(supply, 6_000, 162)
+  expect turns.run(supply, 4_000, 1)[0][0] == 4_000
+  for slice in turns.run(supply, 6_000, 157) { expect slice.sorted() == [2_000, 4_000] }
+  expect turns.run(supply, 6_000, 2) == [[6_000, 0], [0, 6_000]]
 }
 
 test "a turn that cools as a burner moves down a long queue doesn't favor that burner" {
   var turns = Turns.new(100), dealt = 0
-  mains = supply_for(List<Watts>.filled(100, 7_000), 7_000)
-  for slice in turns.run(mains, 7_000, 8_000) { dealt += slice[0] }
-  for place in 0..100 { dealt += turns.run(mains, 7_000 / (place + 1), 1)[0][0] }
+  supply = supply_for(List<Watts>.filled(100, 7_000), 7_000)
+  for slice in turns.run(supply, 7_000, 8_000) { dealt += slice[0] }
+  for place in 0..100 { dealt += turns.run(supply, 7_000 / (place + 1), 1)[0][0] }
   expect dealt == 70 * 8_100
 }
 
@@ -50,12 +46,12 @@ test "however a turn cools, a burner gets exactly its grant from each of its tur
   burners: FewBurners,
   peaks: Peaks,
 ) {
-  mains = supply_for(List<Watts>.filled(burners, 70_000), 100 * burners)
+  supply = supply_for(List<Watts>.filled(burners, 70_000), 100 * burners)
   var turns = Turns.new(burners)
-  _ = turns.run(mains, 100, 80 * burners)
+  _ = turns.run(supply, 100, 80 * burners)
 
-  spell = List.filled_by(60, at => turns.run(mains, 100 + Int(peaks.get(at) else 0), 1)[0])
-  for slice in spell { expect slice.sum() <= mains.limit }
+  spell = List.filled_by(60, at => turns.run(supply, 100 + Int(peaks.get(at) else 0), 1)[0])
+  for slice in spell { expect slice.sum() <= supply.limit }
   for start in 0..50 {
     head = (-start).floor_mod(burners)
     expect spell[start..start + burners].sum(slice => slice[head]) == 100 * burners

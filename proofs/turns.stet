@@ -13,11 +13,11 @@ proof fn steady_keeps_the_queue(turns: Turns, later: Supply) {
   }
 }
 
-proof fn queue_moves_one_place(mains: Supply, number: Size) {
-  claim every burner in 0..mains.asks.size {
-    next = slices.place_of(mains, number, burner) + 1
-    slices.place_of(mains, number + 1, burner)
-      == if next < slices.round_size(mains) { next } else { 0 }
+proof fn queue_moves_one_place(supply: Supply, number: Size) {
+  claim every burner in 0..supply.asks.size {
+    next = slices.place_of(supply, number, burner) + 1
+    slices.place_of(supply, number + 1, burner)
+      == if next < slices.round_size(supply) { next } else { 0 }
   }
 }
 
