@@ -213,7 +213,7 @@ pub fn Hob.step(edit self) uses Coils {
     if @report(burner).requested == 0 { Coils.drive(burner) never called }
   }
 
-  // Taking turns never plans more for one slice than the supply can give.
+  // Taking turns never deals more for one slice than the supply can give.
   claim @turns.slice.sum() <= @limit()
 
   // Each step deals the next slice, which gives no burner more than it asked for.
@@ -233,7 +233,7 @@ pub fn Hob.step(edit self) uses Coils {
   claim before Coils.drive(burner, _) { not Coils.drive(burner) called }
   claim every number, burner in @burners { burner.is_driven_at(number, @turns.slice[number]) }
 
-  // Those bursts are planned for the voltage that was read in this step.
+  // Those bursts are worked out for the voltage that was read in this step.
   claim before Coils.drive(_, _) { Coils.read_bus_volts() returned _ }
   claim Coils.read_bus_volts.calls.size == 1
   claim last Coils.read_bus_volts() returned reading
@@ -435,12 +435,12 @@ fn Hob.drive(edit self) {
       if @supply.granted(done) == 0 { @burners[done].regulator.is_fresh() }
     }
 
-    // The mains may be different by the time that this burner is next used.
+    // What the meter taught may not hold for the next pot or request, so power starts low again.
     grant = @supply.granted(number)
     if grant == 0 { burner.regulator.reset() }
 
     :pot(pot) = burner.load else continue
-    burst = burner.regulator.plan(pot, @turns.slice[number], grant) else continue
+    burst = burner.regulator.next_burst(pot, @turns.slice[number], grant) else continue
     Coils.drive(number, burst)
   }
 }

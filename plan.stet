@@ -65,16 +65,16 @@ pub type Plan {
   at: Size = 0,
   work_left: Work,
   // The watts that were counted in each of this stage's steps that found a pot.
-  steps: ProofOnly<List<Watts>> = proof_only([]),
+  counted_watts: ProofOnly<List<Watts>> = proof_only([]),
 } where at < size <= max_stages
-  claim @work_left == max(shortfall(@stages[@at], @steps), 0)
+  claim @work_left == max(shortfall(@stages[@at], @counted_watts), 0)
 
 // How far steps that counted these watts are from completing a stage.
-spec fn shortfall(stage: Stage, steps: [Watts]) -> Int {
+spec fn shortfall(stage: Stage, counted_watts: [Watts]) -> Int {
   match stage.kind {
-    :timed if stage.watts == 0 => stage.seconds * 500 - steps.size
-    :timed => stage.seconds * 500 - steps.count(watts => watts > 0)
-    :heat => stage.seconds * 500 * stage.watts - steps.sum()
+    :timed if stage.watts == 0 => stage.seconds * 500 - counted_watts.size
+    :timed => stage.seconds * 500 - counted_watts.count(watts => watts > 0)
+    :heat => stage.seconds * 500 * stage.watts - counted_watts.sum()
   }
 }
 
@@ -87,20 +87,20 @@ pub spec fn is_within_bounds(stages: [Stage]) -> Bool {
 }
 
 pub spec fn Plan.is_start_of(self, stages: [Stage]) -> Bool {
-  @stages[..@size] == stages and @at == 0 and @steps.size == 0
+  @stages[..@size] == stages and @at == 0 and @counted_watts.size == 0
 }
 
-spec fn Plan.is_stage_complete(self) -> Bool { shortfall(@stages[@at], @steps) <= 0 }
+spec fn Plan.is_stage_complete(self) -> Bool { shortfall(@stages[@at], @counted_watts) <= 0 }
 
 pub spec fn Plan.is_complete(self) -> Bool { @is_stage_complete() and @at == @size - 1 }
 
 // This is `earlier` in the next step, once that step's watts have been counted, if they're given.
 pub spec fn Plan.follows(self, earlier: Plan, counted: Watts?) -> Bool {
-  so_far = if earlier.is_stage_complete() { [] } else { earlier.steps }
+  so_far = if earlier.is_stage_complete() { [] } else { earlier.counted_watts }
   @stages == earlier.stages
     and @size == earlier.size
     and @at == earlier.at + (if earlier.is_stage_complete() { 1 } else { 0 })
-    and @steps == if counted is some(watts) { so_far + [watts] } else { so_far }
+    and @counted_watts == if counted is some(watts) { so_far + [watts] } else { so_far }
 }
 
 // No stage is nearer its end than in `earlier`, though one that was complete may have been left.
@@ -137,14 +137,14 @@ pub fn Plan.move_on(edit self) {
   if @work_left > 0 or @is_over() { return }
   @at += 1
   @work_left = work_of(@stages[@at])
-  @steps = proof_only([])
+  @counted_watts = proof_only([])
 }
 
 // Counts a step that found a pot, and gave it these watts. Any excess in a stage's last step is
 // dropped.
 pub fn Plan.count_step(edit self, watts: Watts) {
   @work_left = max(@work_left - work_in_a_step(@stage(), watts), 0)
-  @steps = proof_only(@steps + [watts])
+  @counted_watts = proof_only(@counted_watts + [watts])
 }
 
 pub data Progress {
@@ -155,7 +155,7 @@ pub data Progress {
 // This supposes that the grant goes on, or the stage's own watts if it's nothing.
 pub fn Plan.progress(self, grant: Watts) -> Progress {
   spec stage = @stages[@at]
-  spec left = max(shortfall(stage, @steps), 0)
+  spec left = max(shortfall(stage, @counted_watts), 0)
   spec per_second = 500
     * if stage.kind is :timed { 1 } else if grant == 0 { stage.watts } else { grant }
 

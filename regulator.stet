@@ -43,7 +43,7 @@ pub type Regulator {
   claim 2 * @rating.bus_volts <= 3 * @volts <= 6 * @rating.bus_volts
   claim @correction <= max_correction(@rating, @volts)
 
-// It plans for this reading of the bus, as far as that's believed.
+// Its bursts are for this reading of the bus, as far as that's believed.
 pub spec fn Regulator.is_set_for(self, reading: u32) -> Bool {
   rated = @rating.bus_volts
   if 3 * reading < 2 * rated { return @volts == rated }
@@ -76,7 +76,7 @@ pub fn Regulator.is_too_low_to_believe(self, reading: u32) -> Bool {
   3 * Int(reading) < 2 * @rating.bus_volts
 }
 
-// Plans for this reading of the bus from now on.
+// Works out its bursts for this reading of the bus from now on.
 pub fn Regulator.set_bus_volts(edit self, reading: u32) {
   claim @is_set_for(reading)
 
@@ -105,7 +105,7 @@ fn max_correction(rating: Rating, volts: BusVolts) -> Int {
   4 * one * rated_strength(rating, rating.bus_volts) / rated_strength(rating, volts)
 }
 
-// The strength that bursts are planned for.
+// The strength that bursts are worked out for.
 fn Regulator.strength(self) -> Nanojoules {
   claim 10 * rated_strength(@rating, @volts) <= 11 * result
   claim result <= 4 * rated_strength(@rating, max(@volts, @rating.bus_volts))
@@ -162,7 +162,7 @@ pub spec fn Regulator.sure_watts(self) -> Int {
 
 // The burst that comes nearest to these watts, which are one slice of `grant`. It's none if even
 // the shortest would be too much.
-pub fn Regulator.plan(edit self, pot: Pot, watts: Watts, grant: Watts) -> Burst? {
+pub fn Regulator.next_burst(edit self, pot: Pot, watts: Watts, grant: Watts) -> Burst? {
   claim if result is some(burst) { watts > 0 and burst.hertz * 10 >= pot.resonance * 11 }
   claim if result is some(burst) { @gives(pot, burst, watts) } else { @is_too_little(pot, watts) }
   claim if watts >= @sure_watts() { result is not none }
@@ -179,8 +179,8 @@ pub fn Regulator.plan(edit self, pot: Pot, watts: Watts, grant: Watts) -> Burst?
   burst
 }
 
-// Corrects the strength by what the meter read for the last burst that was planned. `pot` is from
-// the ping after that burst.
+// Corrects the strength by what the meter read for the last burst. `pot` is from the ping after
+// that burst.
 pub fn Regulator.learn(edit self, pot: Pot, milliwatts: u32) {
   forecast = @unmetered.take() else return
   if forecast.milliwatts == 0 or has_moved(forecast.pot, pot) { return }

@@ -9,7 +9,7 @@ fn measure(board: Board, cookware: Cookware) -> Pot {
   pot
 }
 
-// Plans and meters some bursts, and returns the true power of the last.
+// Gives and meters some bursts, and returns the true power of the last.
 fn Regulator.run(edit self, board: Board, cookware: Cookware, watts: Watts, bursts: Int) -> F64 {
   pot = measure(board, cookware)
   volts = board.bus_volts.to_int() else panic("the voltage isn't a number")
@@ -17,7 +17,7 @@ fn Regulator.run(edit self, board: Board, cookware: Cookware, watts: Watts, burs
 
   var drawn = 0.0
   for _ in 0..bursts {
-    drawn = @plan(pot, watts, watts).map(burst => board.watts(cookware, burst)) else 0.0
+    drawn = @next_burst(pot, watts, watts).map(burst => board.watts(cookware, burst)) else 0.0
     milliwatts = (drawn * 1_000.0).to_int() else panic("the power isn't a number")
     @learn(pot, if board.is_meter_working { u32(milliwatts) } else { 0 })
   }
@@ -56,7 +56,7 @@ test "the first burst gives about 80% of its watts, for any pot and any inverter
   cookware = Cookware { microhenries: reactance / omega * 1e6, ohms, is_suitable: true }
 
   var regulator = Regulator.new(rating)
-  burst = regulator.plan(pot, watts, watts) else {
+  burst = regulator.next_burst(pot, watts, watts) else {
     expect board.watts(cookware, Burst { hertz: 100_000, micros: 1 }) > 0.79 * F64(watts)
     return
   }
@@ -125,7 +125,7 @@ test "one reading that's 40% low or 10% high moves the power by under 3%" {
   var regulator = Regulator.new(Rating {})
   _ = regulator.run(Board {}, iron_pot, 3_000, 100)
   pot = measure(Board {}, iron_pot)
-  _ = regulator.plan(pot, 3_000, 3_000)
+  _ = regulator.next_burst(pot, 3_000, 3_000)
   regulator.learn(pot, each(1_800_000, 3_300_000))
   expect 2_910.0 < regulator.run(Board {}, iron_pot, 3_000, 1) < 3_090.0
 }
@@ -133,7 +133,7 @@ test "one reading that's 40% low or 10% high moves the power by under 3%" {
 test "nothing is learned from a burst in which the resonance or the damping changed" {
   var regulator = Regulator.new(Rating {})
   strength = regulator.strength()
-  _ = regulator.plan(Pot { resonance: 25_000, damping: 20_000 }, 3_000, 3_000)
+  _ = regulator.next_burst(Pot { resonance: 25_000, damping: 20_000 }, 3_000, 3_000)
 
   (resonance, damping) =
     each((24_000, 20_000), (26_000, 20_000), (25_000, 18_500), (25_000, 21_500))
@@ -146,7 +146,7 @@ test "a slice is learned from if it's at least half of the grant" {
   var regulator = Regulator.new(Rating {})
   strength = regulator.strength()
   pot = measure(Board {}, iron_pot)
-  _ = regulator.plan(pot, watts, 3_000)
+  _ = regulator.next_burst(pot, watts, 3_000)
   regulator.learn(pot, 1_200_000)
   expect (regulator.strength() < strength) == (watts == 1_500)
 }
@@ -178,7 +178,7 @@ test "it recovers from any readings" (readings: List<u32>) {
   var regulator = Regulator.new(Rating {})
   pot = measure(Board {}, iron_pot)
   for reading in readings {
-    _ = regulator.plan(pot, 3_000, 3_000)
+    _ = regulator.next_burst(pot, 3_000, 3_000)
     regulator.learn(pot, reading)
   }
 

@@ -54,22 +54,22 @@ pub fn deal(supply: Supply, peak: Watts, number: u64, edit slice: [Watts]) {
 
   places = round_size(supply)
   pool = places * supply.level
-  first = Int(number % u64(places))
+  start_place = Int(number % u64(places))
 
-  var place = first
+  var place = start_place
   for burner, bid in supply.bids {
     spec queued = count_above(supply.level, supply.bids[..burner])
-    spec has_wrapped = first + queued >= places
+    spec has_wrapped = start_place + queued >= places
 
     invariant 0 <= place < places
-    invariant place == first + queued - if has_wrapped { places } else { 0 }
+    invariant place == start_place + queued - if has_wrapped { places } else { 0 }
 
     // The places before p take min(p * peak, pool) between them, so a full circle takes the pool.
     invariant slice[..burner].sum()
       == supply.grants[..burner].sum()
         - queued * supply.level
         + min(place * peak, pool)
-        - min(first * peak, pool)
+        - min(start_place * peak, pool)
         + if has_wrapped { pool } else { 0 }
 
     // Counting places around the circle gives the remainder that `place_of` takes.
@@ -160,12 +160,12 @@ proof fn part_of_a_round(supply: Supply, peak: Watts, start: u64, burner: Size, 
 
   spec places = round_size(supply)
   spec pool = places * supply.level
-  spec first = place_of(supply, start, burner)
+  spec start_place = place_of(supply, start, burner)
 
   claim range_list(0, count).sum(later => dealt(supply, peak, start + later, burner))
     == min(place_of(supply, start + count, burner) * peak, pool)
-      - min(first * peak, pool)
-      + if first + count >= places { pool } else { 0 }
+      - min(start_place * peak, pool)
+      + if start_place + count >= places { pool } else { 0 }
 
   if count > 0 {
     spec ahead = count_above(supply.level, supply.bids[..burner])

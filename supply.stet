@@ -183,43 +183,43 @@ fn share_out(
 
 // Raises the level by an equal share of what's spare, until there's too little left to share. Each
 // pass but the last two satisfies another burner.
-fn fair_level(asks: [Watts], limit: Watts) -> Watts {
-  claim is_fair(result, asks, limit) and result <= limit
+fn fair_level(bids: [Watts], limit: Watts) -> Watts {
+  claim is_fair(result, bids, limit) and result <= limit
 
   var level = 0, spare = Int(limit)
   loop {
-    invariant spare == limit - total_up_to(level, asks)
+    invariant spare == limit - total_up_to(level, bids)
     decreases spare
 
-    short = asks.count(ask => ask > level)
+    short = bids.count(bid => bid > level)
     if short == 0 or spare < short { return level }
 
     rise = spare / short
-    proof cost_of_rise(level, rise, asks)
+    proof cost_of_rise(level, rise, bids)
     level += rise
-    spare = spare_at(level, asks, limit)
+    spare = spare_at(level, bids, limit)
   }
 }
 
-fn spare_at(level: Watts, asks: [Watts], limit: Watts) -> Watts {
-  proved require total_up_to(level, asks) <= limit
-  claim result == limit - total_up_to(level, asks)
+fn spare_at(level: Watts, bids: [Watts], limit: Watts) -> Watts {
+  proved require total_up_to(level, bids) <= limit
+  claim result == limit - total_up_to(level, bids)
 
   var spare = Int(limit)
-  for ask in asks { spare -= min(ask, level) }
+  for bid in bids { spare -= min(bid, level) }
 
   spare
 }
 
 // Raising the level costs from one watt to the whole rise for each burner that was short.
-proof fn cost_of_rise(level: Int, rise: Int, asks: [Watts]) {
+proof fn cost_of_rise(level: Int, rise: Int, bids: [Watts]) {
   require rise >= 1
 
-  spec cost = total_up_to(level + rise, asks) - total_up_to(level, asks)
-  claim count_above(level, asks) <= cost <= rise * count_above(level, asks)
-  claim if count_above(level + rise, asks) > 0 { rise <= cost }
+  spec cost = total_up_to(level + rise, bids) - total_up_to(level, bids)
+  claim count_above(level, bids) <= cost <= rise * count_above(level, bids)
+  claim if count_above(level + rise, bids) > 0 { rise <= cost }
 
-  if asks.size > 0 { cost_of_rise(level, rise, asks[..asks.size - 1]) }
+  if bids.size > 0 { cost_of_rise(level, rise, bids[..bids.size - 1]) }
 }
 
 // A burner that asks for no more than an equal share among those that are asking gets it in full.

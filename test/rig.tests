@@ -57,7 +57,7 @@ pub fn Rig.step(edit self) -> List<F64> {
 }
 
 // Runs some steps, and returns the mean of what each coil really drew. Noise in the pings moves the
-// true power a little to each side of what was planned, and a meter that reads low raises it.
+// true power a little to each side of what was dealt, and a meter that reads low raises it.
 pub fn Rig.run(edit self, steps: Int) -> List<F64> {
   unmetered = max(-@kitchen.board.meter_offset_watts, 0.0) * F64(@hob.size())
   var means = List.filled(@hob.size(), 0.0)
