@@ -7,9 +7,10 @@ pub proof fn grants_fit_the_limit(hob: Hob) {
   claim range_list(0, hob.size()).sum(burner => hob.report(burner).granted) <= hob.limit()
 }
 
-// This burner has a pot, and its request is no more than an equal share. The share is among the
-// burners that have a pot and want heat, so it's at least the limit divided by all the burners.
-spec fn Hob.is_modest(self, burner: Int) -> Bool {
+// This burner has a pot, and its request is small, which is no more than an equal share. The share
+// is among the burners that have a pot and want heat, so it's at least the limit divided by all the
+// burners.
+spec fn Hob.has_small_request(self, burner: Int) -> Bool {
   require 0 <= burner < @size()
 
   @report(burner).load is :pot(_) and @report(burner).requested * @cooking() <= @limit()
@@ -22,35 +23,37 @@ spec fn Hob.cooking(self) -> Int {
     .count(burner => @report(burner).load is :pot(_) and @report(burner).requested > 0)
 }
 
-// A pot whose request is no more than an equal share gets it in full, whichever burner is first.
+// A pot with a small request gets it in full, whichever burner is first.
 pub proof fn equal_share_is_granted(hob: Hob, burner: Size) {
   require burner < hob.size()
-  claim if hob.is_modest(burner) { hob.report(burner).granted == hob.report(burner).requested }
+  claim if hob.has_small_request(burner) {
+    hob.report(burner).granted == hob.report(burner).requested
+  }
 
   supply.equal_share_is_granted(hob.supply, burner)
 }
 
-// A first burner that asks for more than that is granted all that it can be, after those pots.
+// A first burner with a large request is granted all that it can be, after those pots.
 pub proof fn first_is_served_next(hob: Hob, burner: Size) {
   require burner < hob.size()
 
   spec report = hob.report(burner)
   spec promised = range_list(0, hob.size())
-    .sum(other => if hob.is_modest(other) { hob.report(other).requested } else { 0 })
+    .sum(other => if hob.has_small_request(other) { hob.report(other).requested } else { 0 })
 
-  claim if report.is_first and report.load is :pot(_) and not hob.is_modest(burner) {
+  claim if report.is_first and report.load is :pot(_) and not hob.has_small_request(burner) {
     report.granted == min(report.requested, hob.limit() - promised)
   }
 
   spec share = supply.equal_share(hob.supply.asks, hob.limit())
-  modest_is_within_the_share(hob)
+  small_is_within_the_share(hob)
   prove promised == supply.total_within(share, hob.supply.asks)
 }
 
-proof fn modest_is_within_the_share(hob: Hob) {
+proof fn small_is_within_the_share(hob: Hob) {
   spec share = supply.equal_share(hob.supply.asks, hob.limit())
   claim every burner, ask in hob.supply.asks {
-    hob.is_modest(burner) == (hob.report(burner).load is :pot(_) and ask <= share)
+    hob.has_small_request(burner) == (hob.report(burner).load is :pot(_) and ask <= share)
   }
 }
 
@@ -78,7 +81,7 @@ pub proof fn nobody_goes_short_needlessly(hob: Hob, burner: Size) {
 }
 
 // If a pot that isn't first gets less than its request, nobody gets more than it does. The only
-// exceptions are a first burner that asks for more than an equal share, and modest pots beside it.
+// exceptions are a first burner with a large request, and small requests beside it.
 pub proof fn pots_go_short_alike(hob: Hob, burner: Size, other: Size) {
   require burner < hob.size() and other < hob.size()
 
@@ -86,14 +89,16 @@ pub proof fn pots_go_short_alike(hob: Hob, burner: Size, other: Size) {
   spec is_rationed =
     report.load is :pot(_) and report.granted < report.requested and not report.is_first
   spec has_large_first = any first in 0..hob.size() {
-    hob.report(first).is_first and hob.report(first).load is :pot(_) and not hob.is_modest(first)
+    hob.report(first).is_first
+      and hob.report(first).load is :pot(_)
+      and not hob.has_small_request(first)
   }
 
   claim if is_rationed and hob.report(other).granted > report.granted {
-    has_large_first and (hob.report(other).is_first or hob.is_modest(other))
+    has_large_first and (hob.report(other).is_first or hob.has_small_request(other))
   }
 
-  modest_is_within_the_share(hob)
+  small_is_within_the_share(hob)
   if not has_large_first { supply.one_level_is_fair(hob.supply) }
 }
 

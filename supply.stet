@@ -1,6 +1,7 @@
-// Shares one supply fairly. Burners that ask for no more than an equal share get it in full. The
-// burner that's first, if any, is served next. The rest bid for what's left: each is granted what
-// it asks for, up to a common level, and the level is as high as the limit allows.
+// Shares one supply fairly. A small ask, which is no more than an equal share, is granted in full.
+// The burner that's first, if any, is served next. The rest bid for what's left: each is granted
+// what it asks for, up to a common level, and the level is as high as the limit allows. A burner
+// whose bid is above the level is rationed.
 
 must not panic
 
@@ -52,7 +53,7 @@ pub spec fn total_within(share: Int, asks: [Watts]) -> Int {
   asks.sum(ask => if ask <= share { ask } else { 0 })
 }
 
-// Asks within an equal share are served, then the first burner, and then the bids.
+// Small asks are served, then the first burner, and then the bids.
 spec fn is_shared(
   limit: Watts,
   asks: [Watts],
@@ -261,7 +262,7 @@ proof fn low_level_leaves_room(supply: Supply, share: Int, size: Size) {
   if size > 0 { low_level_leaves_room(supply, share, size - 1) }
 }
 
-// No larger ask is granted any of the watts that the asks within an equal share need.
+// No large ask is granted any of the watts that the small asks need.
 proof fn small_asks_are_set_aside(supply: Supply, size: Size) {
   require size <= supply.asks.size
 
