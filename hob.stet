@@ -394,7 +394,7 @@ fn Hob.sense(edit self, bus_volts: u32) {
 fn Hob.peak_watts(self) -> Watts {
   claim result >= @supply.level
   claim every number, burner in @burners {
-    if burner.load is :pot(pot) and @supply.bids[number] > @supply.level {
+    if burner.load is :pot(pot) and @supply.rations(number) {
       result <= burner.ask() and result <= max(burner.regulator.max_watts(pot), @supply.level)
     }
   }
@@ -402,13 +402,13 @@ fn Hob.peak_watts(self) -> Watts {
   // It's no cooler than it has to be, or the pots wouldn't take turns at all.
   claim result >= @limit() or any number, burner in @burners {
     burner.load is :pot(pot)
-      and @supply.bids[number] > @supply.level
+      and @supply.rations(number)
       and result >= min(burner.ask(), burner.regulator.max_watts(pot))
   }
 
   var peak = @limit()
   for number, burner in @burners {
-    if burner.load is :pot(pot) and @supply.bids[number] > @supply.level {
+    if burner.load is :pot(pot) and @supply.is_rationed(number) {
       peak = min(peak, min(burner.ask(), burner.regulator.max_watts(pot)))
     }
   }

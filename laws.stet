@@ -80,21 +80,28 @@ pub proof fn nobody_goes_short_needlessly(hob: Hob, burner: Size) {
   prove total == hob.supply.grants.sum()
 }
 
-// If a pot that isn't first gets less than its request, nobody gets more than it does. The only
-// exceptions are a first burner with a large request, and small requests beside it.
+// This burner has a pot that isn't first, and gets less than its request.
+spec fn Hob.is_rationed(self, burner: Int) -> Bool {
+  require 0 <= burner < @size()
+  claim result == @supply.rations(burner)
+
+  report = @report(burner)
+  report.load is :pot(_) and report.granted < report.requested and not report.is_first
+}
+
+// If a pot is rationed, nobody gets more than it does. The only exceptions are a first burner with
+// a large request, and small requests beside it.
 pub proof fn pots_go_short_alike(hob: Hob, burner: Size, other: Size) {
   require burner < hob.size() and other < hob.size()
 
   spec report = hob.report(burner)
-  spec is_rationed =
-    report.load is :pot(_) and report.granted < report.requested and not report.is_first
   spec has_large_first = any first in 0..hob.size() {
     hob.report(first).is_first
       and hob.report(first).load is :pot(_)
       and not hob.has_small_request(first)
   }
 
-  claim if is_rationed and hob.report(other).granted > report.granted {
+  claim if hob.is_rationed(burner) and hob.report(other).granted > report.granted {
     has_large_first and (hob.report(other).is_first or hob.has_small_request(other))
   }
 

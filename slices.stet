@@ -1,7 +1,7 @@
 // Spreads the grants over time. A burner that's first, or is granted all it asked for, runs in
-// every slice. The rest, whose bids are above the level, are rationed: they pool their grants and
-// take turns with the pool, running hotter and then resting. That keeps each coil nearer to
-// resonance, where its inverter wastes the least.
+// every slice. The rest are rationed: they pool their grants and take turns with the pool, running
+// hotter and then resting. That keeps each coil nearer to resonance, where its inverter wastes the
+// least.
 
 must not panic
 
@@ -11,14 +11,14 @@ import ./supply { Supply, Watts, count_above, total_up_to }
 pub fn round_size(supply: Supply) -> Size {
   claim result == max(count_above(supply.level, supply.bids), 1)
 
-  max(supply.bids.count(bid => bid > supply.level), 1)
+  max(supply.count_rationed(), 1)
 }
 
 // A rationed burner's place in the queue, in the slice with this number.
 pub spec fn place_of(supply: Supply, number: Int, burner: Int) -> Int {
   require 0 <= burner <= supply.asks.size
 
-  (number + count_above(supply.level, supply.bids[..burner])) % round_size(supply)
+  (number + supply.rationed_before(burner)) % round_size(supply)
 }
 
 // What the rationed burners share in one slice, which is also what each is granted in a round.
@@ -33,7 +33,7 @@ pub spec fn left_at(supply: Supply, peak: Int, place: Int) -> Int {
 pub spec fn dealt(supply: Supply, peak: Int, number: Int, burner: Int) -> Int {
   require 0 <= burner < supply.asks.size
 
-  if supply.bids[burner] <= supply.level { return supply.grants[burner] }
+  if not supply.rations(burner) { return supply.grants[burner] }
   min(left_at(supply, peak, place_of(supply, number, burner)), peak)
 }
 
@@ -42,11 +42,11 @@ pub spec fn dealt(supply: Supply, peak: Int, number: Int, burner: Int) -> Int {
 pub fn deal(supply: Supply, peak: Watts, number: u64, edit slice: [Watts]) {
   require slice.size == supply.asks.size and peak >= supply.level
   claim slice.sum() == supply.grants.sum()
-  claim every burner, bid in supply.bids {
-    if bid <= supply.level {
-      slice[burner] == supply.granted(burner)
-    } else {
+  claim every burner in 0..slice.size {
+    if supply.rations(burner) {
       slice[burner] <= peak
+    } else {
+      slice[burner] == supply.granted(burner)
     }
   }
 
@@ -57,8 +57,8 @@ pub fn deal(supply: Supply, peak: Watts, number: u64, edit slice: [Watts]) {
   start_place = Int(number % u64(places))
 
   var place = start_place
-  for burner, bid in supply.bids {
-    spec queued = count_above(supply.level, supply.bids[..burner])
+  for burner in 0..slice.size {
+    spec queued = supply.rationed_before(burner)
     spec has_wrapped = start_place + queued >= places
 
     invariant 0 <= place < places
@@ -77,7 +77,7 @@ pub fn deal(supply: Supply, peak: Watts, number: u64, edit slice: [Watts]) {
 
     proof wraps_once(number, queued, places)
     prove place == place_of(supply, number, burner)
-    if bid <= supply.level {
+    if not supply.is_rationed(burner) {
       slice[burner] = supply.granted(burner)
     } else {
       slice[burner] = Int((pool - i128(place) * peak).clamp(0, peak))
@@ -100,8 +100,8 @@ pub spec fn due(supply: Supply, peak: Int, number: Int, burner: Int, owed: Int) 
 pub fn trim(supply: Supply, peak: Watts, number: u64, edit slice: [Watts], edit owed: [Watts]) {
   require slice.size == supply.asks.size and owed.size == supply.asks.size
   claim slice.sum() <= (old slice).sum()
-  claim every burner, bid in supply.bids {
-    if bid > supply.level {
+  claim every burner in 0..slice.size {
+    if supply.rations(burner) {
       most = due(supply, peak, number, burner, (old owed)[burner])
       slice[burner] == min((old slice)[burner], most) and owed[burner] == most - slice[burner]
     } else {
@@ -114,15 +114,15 @@ pub fn trim(supply: Supply, peak: Watts, number: u64, edit slice: [Watts], edit 
   pool = places * supply.level
 
   var place = Int(number % u64(places))
-  for burner, bid in supply.bids {
+  for burner in 0..slice.size {
     invariant place == place_of(supply, number, burner)
 
-    if bid <= supply.level { continue }
+    if not supply.is_rationed(burner) { continue }
     if place == 0 or number == 0 { owed[burner] = Int(max(pool - i128(place) * peak, 0)) }
     slice[burner] = min(slice[burner], owed[burner])
     owed[burner] -= slice[burner]
 
-    proof wraps_once(number + count_above(supply.level, supply.bids[..burner]), 1, places)
+    proof wraps_once(number + supply.rationed_before(burner), 1, places)
     place = if place + 1 < places { place + 1 } else { 0 }
   }
 }
@@ -133,7 +133,7 @@ pub proof fn a_round_gives_the_grant(supply: Supply, peak: Watts, start: u64, bu
   claim range_list(0, round_size(supply)).sum(later => dealt(supply, peak, start + later, burner))
     == round_size(supply) * supply.granted(burner)
 
-  if supply.bids[burner] > supply.level {
+  if supply.rations(burner) {
     part_of_a_round(supply, peak, start, burner, round_size(supply))
   }
 }
@@ -155,7 +155,7 @@ pub proof fn every_round_has_a_turn(supply: Supply, start: u64, burner: Size) {
 
 // The places before p take min(p * peak, pool) between them, so a run of places takes a difference.
 proof fn part_of_a_round(supply: Supply, peak: Watts, start: u64, burner: Size, count: Int) {
-  require burner < supply.asks.size and supply.bids[burner] > supply.level
+  require burner < supply.asks.size and supply.rations(burner)
   require peak >= supply.level and 0 <= count <= round_size(supply)
 
   spec places = round_size(supply)
@@ -168,7 +168,7 @@ proof fn part_of_a_round(supply: Supply, peak: Watts, start: u64, burner: Size, 
       + if start_place + count >= places { pool } else { 0 }
 
   if count > 0 {
-    spec ahead = count_above(supply.level, supply.bids[..burner])
+    spec ahead = supply.rationed_before(burner)
     part_of_a_round(supply, peak, start, burner, count - 1)
     wraps_once(start + ahead, count - 1, places)
     wraps_once(start + ahead, count, places)

@@ -131,6 +131,30 @@ pub fn Supply.granted(self, burner: Size) -> Watts {
   @grants[burner]
 }
 
+// Whether this burner isn't first, and is granted less than it asked for.
+pub fn Supply.is_rationed(self, burner: Size) -> Bool {
+  require burner < @asks.size
+  claim result == @rations(burner)
+
+  @bids[burner] > @level
+}
+
+pub fn Supply.count_rationed(self) -> Size { @bids.count(bid => bid > @level) }
+
+// This is `is_rationed` for claims. It's kept apart so that one slip can't change both.
+pub spec fn Supply.rations(self, burner: Int) -> Bool {
+  require 0 <= burner < @asks.size
+
+  @bids[burner] > @level
+}
+
+// How many burners with a lower number than this are rationed.
+pub spec fn Supply.rationed_before(self, burner: Int) -> Int {
+  require 0 <= burner <= @asks.size
+
+  count_above(@level, @bids[..burner])
+}
+
 // Sets every bid and grant, and returns the level.
 fn share_out(
   limit: Watts,

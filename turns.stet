@@ -30,9 +30,9 @@ pub type Turns {
   claim @supply.level <= @peak <= @first_peak and (@is_settled or @first_peak == @supply.level)
 
   // The rest of the queue's places are enough to give each burner what it's owed.
-  claim every burner, bid in @supply.bids {
+  claim every burner in 0..@slice.size {
     left = slices.left_at(@supply, @peak, slices.place_of(@supply, @number, burner) + 1)
-    if bid > @supply.level {
+    if @supply.rations(burner) {
       @owed[burner] <= left and (@peak < @first_peak or @owed[burner] == left)
     }
   }
@@ -54,9 +54,8 @@ pub fn Turns.new(burners: Size) -> Turns {
 pub fn Turns.is_steady(self, supply: Supply) -> Bool {
   require supply.asks.size == @slice.size
 
-  supply.level == @supply.level and every burner, bid in supply.bids {
-    (bid > supply.level) == (@supply.bids[burner] > supply.level)
-  }
+  supply.level == @supply.level
+    and every burner in 0..@slice.size { supply.is_rationed(burner) == @supply.is_rationed(burner) }
 }
 
 // Deals the next slice, in which no turn is hotter than `max_peak`.
@@ -104,7 +103,7 @@ pub spec fn Turns.follows(self, earlier: Turns, supply: Supply) -> Bool {
     and (not earlier.is_steady(supply) or @number % places == (earlier.number + 1) % places)
     and every burner, watts in @slice {
       is_head = slices.place_of(supply, @number, burner) == 0
-      if supply.bids[burner] <= supply.level {
+      if not supply.rations(burner) {
         watts == supply.granted(burner)
       } else {
         watts <= @peak and (not is_head or watts >= supply.level)
@@ -127,7 +126,7 @@ pub type Side = under | over
 spec fn Turns.allowance(self, burner: Int, side: Side) -> Int {
   require 0 <= burner < @slice.size
 
-  if @supply.bids[burner] <= @supply.level { return 0 }
+  if not @supply.rations(burner) { return 0 }
   this_spell = (@number + 1) * @supply.level
   last_spell = if @is_settled { spell_rounds * slices.pool_of(@supply) } else { 0 }
   match side {

@@ -7,8 +7,7 @@ proof fn steady_keeps_the_queue(turns: Turns, later: Supply) {
   claim if turns.is_steady(later) {
     slices.round_size(turns.supply) == slices.round_size(later)
       and every burner in 0..later.asks.size {
-        supply.count_above(turns.supply.level, turns.supply.bids[..burner])
-          == supply.count_above(later.level, later.bids[..burner])
+        turns.supply.rationed_before(burner) == later.rationed_before(burner)
       }
   }
 }
