@@ -195,12 +195,84 @@ pub fn Hob.report(self, burner: Size) -> Report {
 
 // Pings every coil, shares out the supply among the pots that were found, and starts their bursts.
 pub fn Hob.step(edit self) uses Coils {
+  // These claims are grouped and ordered as in README.md, under "What's proved".
+
+  // --- Safety ---
+
+  // Every coil is pinged, and its report shows what that found.
+  claim every burner in 0..@size() {
+    last Coils.ping(burner) returned heard and @report(burner).load == ring.recognize(heard)
+  }
+
   // A coil is only driven if its ping in this step found a pot, and then 10% or more above the
   // resonance that the ping measured.
   claim before Coils.drive(burner, burst) {
     last Coils.ping(burner) returned heard
       and ring.recognize(heard) is :pot(pot)
       and burst.hertz * 10 >= pot.resonance * 11
+  }
+
+  // No coil is driven twice.
+  claim before Coils.drive(burner, _) { not Coils.drive(burner) called }
+
+  // However many pots come or go, the supply is shared out just once, and the step ends.
+  claim supply.fair_level.calls.size <= 1
+  claim terminates
+
+  // --- Sharing ---
+
+  // Taking turns never deals more for one slice than the supply can give.
+  claim @turns.slice.sum() <= @limit()
+
+  // The first burner is dealt its grant in every slice.
+  claim every burner, watts in @turns.slice {
+    if @report(burner).is_first { watts == @report(burner).granted }
+  }
+
+  // Each step deals the next slice, which gives no burner more than it asked for.
+  claim @turns.follows(old @turns, @supply)
+  claim every number, burner in @burners { @turns.slice[number] <= burner.ask() }
+
+  // However the grants change, what's dealt keeps up with them (`turns.any_run_is_fair`).
+  claim @turns.is_fair_after(old @turns)
+
+  // --- Heating ---
+
+  // Each pot gets a burst of the watts that it was dealt, unless no burst is that small.
+  claim every number, burner in @burners { burner.is_driven_at(number, @turns.slice[number]) }
+
+  // A pot with a grant of `sure_watts` isn't left cold. It's driven in every step if it's first or
+  // has all that it asked for, and otherwise whenever it heads the queue, as it does once a round.
+  claim every number, burner in @burners {
+    report = @report(number)
+    has_turn = report.is_first
+      or report.granted == report.requested
+      or slices.place_of(@supply, @turns.number, number) == 0
+    if has_turn and report.granted >= burner.regulator.sure_watts() { Coils.drive(number) called }
+  }
+
+  // Bursts are worked out for the voltage that was read in this step.
+  claim before Coils.drive(_, _) { Coils.read_bus_volts() returned _ }
+  claim Coils.read_bus_volts.calls.size == 1
+  claim last Coils.read_bus_volts() returned reading
+    and every burner in @burners { burner.regulator.is_set_for(reading) }
+
+  // A burner that's granted nothing starts again as a new one would.
+  claim every number, burner in @burners {
+    if @report(number).granted == 0 { burner.regulator.is_fresh() }
+  }
+
+  // --- Plans and switching off ---
+
+  // No step switches a burner on, or abandons one that has its pot.
+  claim every burner in 0..@size() {
+    before = (old self).report(burner).status
+    report = @report(burner)
+    if before is :off | :finished | :abandoned {
+      report.status == before and report.requested == 0
+    } else {
+      not (report.status is :abandoned and report.load is :pot(_))
+    }
   }
 
   // A burner that's switched off stays cold.
@@ -213,62 +285,8 @@ pub fn Hob.step(edit self) uses Coils {
     if @report(burner).requested == 0 { Coils.drive(burner) never called }
   }
 
-  // Taking turns never deals more for one slice than the supply can give.
-  claim @turns.slice.sum() <= @limit()
-
-  // Each step deals the next slice, which gives no burner more than it asked for.
-  claim @turns.follows(old @turns, @supply)
-  claim every number, burner in @burners { @turns.slice[number] <= burner.ask() }
-
-  // The first burner stays first, and is dealt its grant in every slice.
-  claim @has_same_first(old self)
-  claim every burner, watts in @turns.slice {
-    if @report(burner).is_first { watts == @report(burner).granted }
-  }
-
-  // However the grants change, what's dealt keeps up with them (`turns.any_run_is_fair`).
-  claim @turns.is_fair_after(old @turns)
-
-  // Each pot gets one burst of the watts that it was dealt, unless no burst is that small.
-  claim before Coils.drive(burner, _) { not Coils.drive(burner) called }
-  claim every number, burner in @burners { burner.is_driven_at(number, @turns.slice[number]) }
-
-  // Those bursts are worked out for the voltage that was read in this step.
-  claim before Coils.drive(_, _) { Coils.read_bus_volts() returned _ }
-  claim Coils.read_bus_volts.calls.size == 1
-  claim last Coils.read_bus_volts() returned reading
-    and every burner in @burners { burner.regulator.is_set_for(reading) }
-
-  // A pot with a grant of `sure_watts` isn't left cold. It's driven in every step if it's first or
-  // has all that it asked for, and otherwise whenever it heads the queue, as it does once a round.
-  claim every number, burner in @burners {
-    report = @report(number)
-    has_turn = report.is_first
-      or report.granted == report.requested
-      or slices.place_of(@supply, @turns.number, number) == 0
-    if has_turn and report.granted >= burner.regulator.sure_watts() { Coils.drive(number) called }
-  }
-
-  // A burner that's granted nothing starts again as a new one would.
-  claim every number, burner in @burners {
-    if @report(number).granted == 0 { burner.regulator.is_fresh() }
-  }
-
-  // Each burner shows its own meter, which is read before the ping clears it.
-  claim before Coils.read_milliwatts(burner) { not Coils.ping(burner) called }
-  claim every number, burner in @burners {
-    last Coils.read_milliwatts(number) returned reading
-      and burner.meter.follows(
-        (old @burners)[number].meter,
-        reading,
-        slices.round_size(old @supply),
-      )
-      and @report(number).actual == burner.meter.watts
-  }
-
   // Each plan and each count of steps away moves on by one step. Only one that finds a pot counts
   // toward a stage.
-  claim @away_seconds == old @away_seconds
   claim last Coils.read_bus_volts() returned reading and every number, burner in @burners {
     has_pot = burner.load is :pot(_)
     counted = burner.counted(@supply.granted(number), reading)
@@ -285,21 +303,14 @@ pub fn Hob.step(edit self) uses Coils {
     }
   }
 
-  // No step switches a burner on, or abandons one that has its pot.
-  claim every burner in 0..@size() {
-    before = (old self).report(burner).status
-    report = @report(burner)
-    if before is :off | :finished | :abandoned {
-      report.status == before and report.requested == 0
-    } else {
-      not (report.status is :abandoned and report.load is :pot(_))
-    }
-  }
+  // --- Settings and reports ---
 
-  // Every coil is pinged, and the settings are left alone, unless they run out.
+  // A step leaves alone all that its caller chose, apart from a setting that runs out.
   claim @size() == (old self).size() and @limit() == (old self).limit()
-  claim every burner in 0..@size() {
-    last Coils.ping(burner) returned heard and @report(burner).load == ring.recognize(heard)
+  claim @has_same_first(old self)
+  claim @away_seconds == old @away_seconds
+  claim every number, burner in @burners {
+    burner.regulator.rating == (old @burners)[number].regulator.rating
   }
 
   claim every burner in 0..@size() {
@@ -308,13 +319,17 @@ pub fn Hob.step(edit self) uses Coils {
     }
   }
 
+  // Each burner shows its own meter, which is read before the ping clears it.
+  claim before Coils.read_milliwatts(burner) { not Coils.ping(burner) called }
   claim every number, burner in @burners {
-    burner.regulator.rating == (old @burners)[number].regulator.rating
+    last Coils.read_milliwatts(number) returned reading
+      and burner.meter.follows(
+        (old @burners)[number].meter,
+        reading,
+        slices.round_size(old @supply),
+      )
+      and @report(number).actual == burner.meter.watts
   }
-
-  // However many pots come or go, the supply is shared out just once.
-  claim supply.fair_level.calls.size <= 1
-  claim terminates
 
   bus_volts = Coils.read_bus_volts()
   @sense(bus_volts)
