@@ -332,7 +332,7 @@ pub fn Hob.step(edit self) uses Coils {
   }
 
   bus_volts = Coils.read_bus_volts()
-  @sense(bus_volts)
+  @begin_step(bus_volts)
   @turns.deal(@supply, @peak_watts())
   @drive()
   @count_step(bus_volts)
@@ -354,20 +354,18 @@ spec fn Burner.is_driven_at(self, number: Size, watts: Watts) -> Bool {
 
 // The watts that a step counts toward this burner's stage, if it found a pot. They're its grant,
 // but no more than its report shows if the bus read under two thirds of its rating.
-spec fn Burner.counted(self, grant: Watts, bus_volts: u32) -> Watts? {
-  if @load is not :pot(_) { return none }
+spec fn Burner.counted(self, grant: Watts, bus_volts: u32) -> Watts {
   if 3 * bus_volts < 2 * @regulator.rating.bus_volts { min(@meter.watts, grant) } else { grant }
 }
 
-fn Hob.sense(edit self, bus_volts: u32) {
+// Settles this step's grants. It reads each burner's meter, pings its coil, moves its plan on or
+// abandons it, and then shares out the supply. These stay together, since no method may leave a
+// hob whose asks don't match its burners.
+fn Hob.begin_step(edit self, bus_volts: u32) {
   claim supply.fair_level.calls.size <= 1
   claim every number, burner in @burners {
-    burner.setting.follows(
-      (old @burners)[number].setting,
-      burner.load is :pot(_),
-      @away_seconds,
-      none,
-    )
+    before = (old @burners)[number].setting
+    burner.setting.has_begun_step(before, burner.load is :pot(_), @away_seconds)
   }
 
   round_size = slices.round_size(@supply)
@@ -375,7 +373,7 @@ fn Hob.sense(edit self, bus_volts: u32) {
     invariant every at, burner in @burners {
       before = (old @burners)[at].setting
       if at < number {
-        burner.setting.follows(before, burner.load is :pot(_), @away_seconds, none)
+        burner.setting.has_begun_step(before, burner.load is :pot(_), @away_seconds)
       } else {
         identical(burner.setting, before)
       }
@@ -462,11 +460,13 @@ fn Hob.drive(edit self) {
 
 // Counts this step toward the plan of each burner that has a pot.
 fn Hob.count_step(edit self, bus_volts: u32) {
+  // `step` claims how each setting follows from the one before `begin_step`, which can't be named
+  // here. So this is claimed for every setting that the step could have begun from.
   claim every number, burner in @burners {
     has_pot = burner.load is :pot(_)
     counted = burner.counted(@supply.granted(number), bus_volts)
     every earlier: Setting {
-      if (old @burners)[number].setting.follows(earlier, has_pot, @away_seconds, none) {
+      if (old @burners)[number].setting.has_begun_step(earlier, has_pot, @away_seconds) {
         burner.setting.follows(earlier, has_pot, @away_seconds, counted)
       }
     }

@@ -94,13 +94,13 @@ spec fn Plan.is_stage_complete(self) -> Bool { shortfall(@stages[@at], @counted_
 
 pub spec fn Plan.is_complete(self) -> Bool { @is_stage_complete() and @at == @size - 1 }
 
-// This is `earlier` in the next step, once that step's watts have been counted, if they're given.
-pub spec fn Plan.follows(self, earlier: Plan, counted: Watts?) -> Bool {
+// This is `earlier` in the next step, with these watts added to those that its stage has counted.
+pub spec fn Plan.follows(self, earlier: Plan, added: [Watts]) -> Bool {
   so_far = if earlier.is_stage_complete() { [] } else { earlier.counted_watts }
   @stages == earlier.stages
     and @size == earlier.size
     and @at == earlier.at + (if earlier.is_stage_complete() { 1 } else { 0 })
-    and @counted_watts == if counted is some(watts) { so_far + [watts] } else { so_far }
+    and @counted_watts == so_far + added
 }
 
 // No stage is nearer its end than in `earlier`, though one that was complete may have been left.

@@ -56,13 +56,34 @@ pub spec fn Setting.is_start_of(self, stages: [Stage]) -> Bool {
   @mode is :following(plan) and plan.is_start_of(stages) and @steps_away == 0
 }
 
-// This is `earlier` in the next step, once that step's watts have been counted, if they're given.
+// This is `earlier` once the next step has begun, and before that step is counted.
+pub spec fn Setting.has_begun_step(
+  self,
+  earlier: Setting,
+  has_pot: Bool,
+  away_seconds: Int,
+) -> Bool {
+  @has_moved_on(earlier, has_pot, away_seconds, [])
+}
+
+// This is `earlier` after the whole of the next step. Its watts only count if it found a pot.
 pub spec fn Setting.follows(
   self,
   earlier: Setting,
   has_pot: Bool,
   away_seconds: Int,
-  counted: Watts?,
+  watts: Watts,
+) -> Bool {
+  @has_moved_on(earlier, has_pot, away_seconds, if has_pot { [watts] } else { [] })
+}
+
+// This is `earlier` in the next step, with these watts added to those that its stage has counted.
+spec fn Setting.has_moved_on(
+  self,
+  earlier: Setting,
+  has_pot: Bool,
+  away_seconds: Int,
+  added: [Watts],
 ) -> Bool {
   if earlier.mode is :by_hand(0) | :finished | :abandoned { return identical(@mode, earlier.mode) }
   if earlier.mode is :following(plan) and plan.is_complete() { return @mode is :finished }
@@ -71,7 +92,7 @@ pub spec fn Setting.follows(
   if steps_away >= 500 * away_seconds { return @mode is :abandoned }
   @steps_away == steps_away
     and if earlier.mode is :following(before) {
-      @mode is :following(plan) and plan.follows(before, counted)
+      @mode is :following(plan) and plan.follows(before, added)
     } else {
       identical(@mode, earlier.mode)
     }
@@ -85,7 +106,7 @@ pub spec fn Setting.has_waited_since(self, earlier: Setting) -> Bool {
 
 // Settles this step's request, so it comes before the supply is shared out.
 pub fn Setting.begin_step(edit self, has_pot: Bool, away_seconds: AwaySeconds) {
-  claim @follows(old self, has_pot, away_seconds, none)
+  claim @has_begun_step(old self, has_pot, away_seconds)
 
   if edit @mode is :following(plan) {
     if plan.is_over() { @mode = :finished } else { plan.move_on() }
