@@ -1,15 +1,18 @@
 # hob
-An induction cooker driver that recognizes pots from a coil's fading ring, stays above resonance and shares one supply among several burners.
+This Stet package drives the induction burners of a community kitchen, where volunteers cook for hundreds and move big pots on and off the heat. It heats a burner only while it finds a suitable pot on it, gives each pot the power that its cook asked for, and shares one electrical supply fairly when there isn't enough for all. A burner can also follow a cooking plan, and it switches itself off if its pot stays away.
 
-Call `Hob.step` every 2 ms. In integer arithmetic, it:
-1. pings each coil, and measures its resonance and damping to tell whether a suitable pot is on it (ring.stet)
-2. moves each plan on, and switches a burner off if its plan has run out or its pot has stayed away (plan.stet and setting.stet)
-3. shares the supply fairly among the pots, one of which may be put first (supply.stet)
-4. has the other pots that can't get all they asked for take turns, in slices of one step (slices.stet), once their grants are steady (turns.stet)
-5. solves for the frequency that gives each pot its watts at the bus voltage that it has just read, and starts a burst that ends by itself (regulator.stet).
+The package comes with a simulated kitchen, and has never been run on real hardware. **Read the [warnings](#warnings-for-anyone-installing-a-hob) before you install a hob.** The last sections say [what's proved](#whats-proved) and [what's only tested](#whats-only-tested).
 
-## Using it
-Add this folder to your project with `stet add DIR langar/hob`.
+## A first program
+With this package in a folder named hob, make a project beside it, and add the package. Adding it can take a couple of minutes.
+
+```sh
+stet new canteen tool empty
+cd canteen
+stet add ../hob langar/hob
+```
+
+Put this in src/main.stet. Two pots and a spoon each ask for 5,000 W, from a supply of 7,000 W.
 
 ```stet
 import langar/hob { Hob }
@@ -28,13 +31,47 @@ fn main() {
     for _ in 0..100 { cooker.step() }
   }
 
-  // Each pot is granted 3,500 W, and the spoon nothing.
   for burner in 0..3 {
     report = cooker.report(burner)
     Console.print("granted {report.granted} W, drawing {report.actual} W")
   }
 }
 ```
+
+Then `stet run` prints:
+
+```text
+granted 3500 W, drawing 3496 W
+granted 3500 W, drawing 3505 W
+granted 0 W, drawing 0 W
+```
+
+A burner's *grant* is its part of the supply. Here each pot is granted half, and the spoon stays cold.
+
+## How it works
+Your program calls `Hob.step` every 2 ms. In integer arithmetic, each *step* does five things:
+1. It *pings* each coil with a small pulse, and measures the *ring*, which is the fading swing of current that follows. That tells it whether a suitable pot is there (ring.stet).
+2. It moves each plan on, and switches a burner off if its plan has run out or its pot has stayed away (plan.stet and setting.stet).
+3. It shares the supply among the pots, which gives each its grant (supply.stet).
+4. It has pots that can't get all they asked for take turns (slices.stet), once their grants are steady (turns.stet).
+5. It solves for the frequency that gives each pot its watts, and *drives* the coil with a *burst* at that frequency, which ends by itself (regulator.stet).
+
+These words are used below:
+
+| Word | What it means |
+|-|-|
+| Resonance | This is the frequency at which a coil and its pot would draw the most power. A higher one gives less, and a lower one would harm the inverter that feeds the coil. |
+| Q | The quality factor says how slowly a ring fades. Iron or steel soaks up the ring's energy, and the simulated pots have a Q of about 2 to 4. A spoon, aluminum or a bare coil rings on, with a Q of over 20. A suitable pot is one that brings the Q down to 10 or less. |
+| Converter | It turns a ring into numbers, in *counts* from -2,048 to 2,047. Its *gain* scales them, and its *offset* shifts them. |
+| Bus, meter | The bus is the voltage that feeds all the inverters from the mains, and a meter measures the power that one burner draws. Their readings are the two *sensors*. |
+| Rating | This is the bus voltage and the capacitor that an inverter's data sheet gives. The default is 560 V and 540 nF. |
+| Limit, request | The limit is the watts that the supply can give, and a request is the watts that a burner asks for. |
+| Equal share | This is the limit divided among the burners that have a pot and ask for heat. A request is *small* if it's no more than that, and otherwise *large*. |
+| Rationed | A pot is rationed if it's granted less than its request, unless its burner was [put first](#putting-a-burner-first). All rationed pots have the same grant, in whole watts, and only they take turns. |
+| Slice, round | In each step, or slice, a burner is *dealt* some watts. If it's taking turns, those may be more or less than its grant, which is their average. A round has one step for each rationed pot, or just one if there are none. |
+
+## Using it
+`Hob.new` makes a hob whose burners are numbered from 0, and are all off. `request` sets a burner's watts, up to 4,294,967,295, and `set_limit` changes the limit. `report` says what's on a burner, what it asked for, what it's granted and what its meter read.
 
 `Kitchen` simulates the coils. For others, implement the four operations of `Coils` (coils.stet), and give `Hob.new` your inverter's `Rating`. All of a step's pings have to fit in 200 µs, so real coils would have to be pinged together.
 
@@ -58,7 +95,7 @@ fn start_dal(edit cooker: Hob, burner: Size) {
 
 A bus reading under two thirds of the rated voltage may be a power cut or a dead sensor, so the meter decides. In such a step, a heat stage counts the power that the step's report shows, up to its grant, and a timed stage above 0 W waits if that's 0 W. **With both sensors dead, a stage above 0 W never ends,** and its pot is still heated. A power cut can still use up a stage if the bus reading is stuck at one that's believed, or if the meter doesn't fall to 0 W.
 
-A stage has 1 to 86,400 seconds, of 500 steps each, and only steps that find a pot count. Its watts are the burner's request. A new plan or any `request` replaces a plan at once. If a plan is out of bounds, `follow` fails with a `Refusal` that says why, and changes nothing.
+A stage has 1 to 86,400 seconds, of 500 steps each, and only steps that find a pot count. Its watts are the burner's request, and have the same range. A new plan or any `request` replaces a plan at once. If a plan is out of bounds, `follow` fails with a `Refusal` that says why, and changes nothing.
 
 ### Putting a burner first
 On a short supply, one burner can be served before the others:
@@ -84,9 +121,9 @@ The supply then goes out in this order:
 A burner stays first until you change that, even after it switches itself off, and its report has `is_first`. Putting it first leaves every request, plan and count toward the away time alone. A number that's out of range panics, as it does in `request`.
 
 ### A pot that stays away
-A burner that's on, even at rest, switches itself off after 120 seconds with no pot. For another time, from 1 to 3,600 seconds, write `Hob.new(3, 7_000, away_seconds: 30)`. A pot that's back sooner heats again at once, and its plan goes on.
+A burner that's on, even at rest, switches itself off after 120 seconds with no pot. For another time, from 1 to 3,600 seconds, write `Hob.new(3, 7_000, away_seconds: 30)`. A pot that's back sooner heats again at once, and its plan goes on from where it was. A new limit or a refused plan doesn't start the time again.
 
-A report's `status` is one of these. The last two stay, and the burner stays cold, until its next request or accepted plan.
+A report's `status` is one of these. The last two stay, and the burner stays cold, until its next accepted plan or request, even one of 0 W.
 
 | Status | The burner |
 |-|-|
@@ -101,12 +138,10 @@ demo/ follows a morning in the kitchen, with a plan for the dal and the rice put
 
     stet build demo/main.stet -o tmp/demo && tmp/demo
 
-bench/ is built the same way. On an x86-64 server, a step for four burners takes about 1.2 µs.
+bench/ is built the same way. On an x86-64 server, a step for four burners takes 1 to 2 µs.
 
 ## What's proved
-These hold for any number of burners, and whatever the coils answer.
-
-A burner's *grant* is its part of the supply, on average. In each step, or *slice*, it's *dealt* some watts, which may be more or less than its grant if it's taking turns. A *round* has one step for each pot that's taking turns, or just one if none is. An *equal share* is the limit divided among the burners that have a pot and ask for heat. A request is *small* if it's no more than that, and otherwise *large*.
+`stet prove` checks these. They hold for any number of burners, and whatever the coils answer.
 
 **Safety** (hob.stet and ring.stet)
 - Every step pings every coil. A coil is only driven if its burner is on and that ping was recognized as a pot, and then just once, at least 10% above the resonance that it measured.
@@ -131,9 +166,9 @@ These proofs stop at the measurement. That it matches what's on the coil, so tha
 That a step does make the pots alternate, in turns that aren't too hot for them to take, is only tested.
 
 **Heating** (hob.stet and regulator.stet)
-- A pot's burst is planned to give what it was dealt, to within 1%. It may be a microsecond shorter than that. If the pot can't take so much, it gets the hottest burst that keeps 10% above resonance.
+- A pot's burst is worked out to give what it was dealt, to within 1%. It may be a microsecond shorter than that. If the pot can't take so much, it gets the hottest burst that keeps 10% above resonance.
 - A pot that's dealt any watts gets a burst, unless even a microsecond at 100 kHz would give 99% of them or more. On the default rating, one that's granted 120 W or more is always driven in its turn. On a bus that reads above its rating, that takes up to 480 W.
-- A step reads the bus once, before any burst, and plans every burst for that voltage. A reading under two thirds of the rated voltage counts as the rated voltage, and one over twice it as twice.
+- A step reads the bus once, before any burst, and works out every burst for that voltage. A reading under two thirds of the rated voltage counts as the rated voltage, and one over twice it as twice.
 - Whatever a meter has read, a burst gives at most a tenth more than it was dealt, judged only by the `Rating` that you gave and that voltage. Rounding may add 1% and a milliwatt.
 - No meter can cut the power to less than a quarter, judged in the same way, or by the rated voltage if the bus reads low.
 - A burner that's granted nothing in a step forgets all that it learned from its meter.
@@ -156,7 +191,7 @@ Two things are only tested: that a report shows the right status, stage and seco
 - The power that's reported is the mean of that burner's own meter readings over the last round that ended, to the nearest watt.
 
 ## What's only tested
-These are tested against the simulation, and never on real hardware:
+`stet test --scripts` tries these against the simulation, and never on real hardware:
 - **Telling a pot from a spoon,** an aluminum pot or a bare coil. They stay cold on every rating that's accepted. None of those is taken for a pot if its ring is cut short. [A poor converter](#a-poor-converter) says what noise, an offset or the wrong gain can do. Catching a lifted pot in the next step rests on this. The gain has to be steady during a ring, since a drop of a fifth can pass for a pot's damping, and give a spoon or an aluminum pot a burst.
 - **Where the line falls.** With the usual noise, a true Q of 10.2 is no pot. A Q of 9.7 is a pot from 12 to 40 kHz, and a Q of 9 is up to 90 kHz. That's with random noise, and so near the line an unlucky ping can go the other way. The lines that make a ring `unreadable` are tested on each side too.
 - **The measurement.** For the three simulated pots it's within 1% of the true resonance, and for a Q of 1.5 to 9 at 13 to 88 kHz it's within 2%. Heavily damped pots are the hardest, and are under 5% low with an offset, the wrong gain and 16 counts of noise. For generated cookware and a worse converter, no case has been found that uses up the 10% margin.
