@@ -73,9 +73,7 @@ These words are used below:
 ## Using it
 `Hob.new` makes a hob whose burners are numbered from 0, and are all off. `request` sets a burner's watts, up to 4,294,967,295, and `set_limit` changes the limit. `report` says what's on a burner, what it asked for, what it's granted and what its meter read.
 
-`Kitchen` simulates the coils. For others, implement the four operations of `Coils` (coils.stet), and give `Hob.new` your inverter's `Rating`. All of a step's pings have to fit in 200 µs, so real coils would have to be pinged together.
-
-A rating's capacitor is from 10 to **2,000 nF**, and one that's out of range panics. That limit is for the simulated coils, on which a much larger one would have the aluminum pot heated. Other coils may need a lower limit. A rating that's accepted needn't suit every pot: the griddle is lost above about 1,100 nF.
+`Kitchen` simulates the coils. For others, implement the four operations of `Coils` (coils.stet), and give `Hob.new` your inverter's `Rating`, whose capacitor may be from 10 to 2,000 nF.
 
 ### Plans
 A burner can follow a plan of one to eight stages, and then switch itself off. This dal boils hard for half an hour, or longer on a short supply, and then simmers for two hours:
@@ -93,7 +91,7 @@ fn start_dal(edit cooker: Hob, burner: Size) {
 - A `:timed` stage lasts for its seconds, however little it's granted, but waits while it's granted nothing. At 0 W it's a rest, which needs no supply.
 - A `:heat` stage lasts until its grants add up to its watts for its seconds. It can't be of 0 W.
 
-A bus reading under two thirds of the rated voltage may be a power cut or a dead sensor, so the meter decides. In such a step, a heat stage counts the power that the step's report shows, up to its grant, and a timed stage above 0 W waits if that's 0 W. **With both sensors dead, a stage above 0 W never ends,** and its pot is still heated. A power cut can still use up a stage if the bus reading is stuck at one that's believed, or if the meter doesn't fall to 0 W.
+A bus reading under two thirds of the rated voltage may be a power cut or a dead sensor, so the meter decides. In such a step, a heat stage counts the power that the step's report shows, up to its grant, and a timed stage above 0 W waits if that's 0 W.
 
 A stage has 1 to 86,400 seconds, of 500 steps each, and only steps that find a pot count. Its watts are the burner's request, and have the same range. A new plan or any `request` replaces a plan at once. If a plan is out of bounds, `follow` fails with a `Refusal` that says why, and changes nothing.
 
@@ -116,8 +114,6 @@ The supply then goes out in this order:
 2. **The first burner** is granted its request, by hand or from its plan, as far as the rest goes. It gets that in every slice, and takes no turns. Nothing is held for it while it has no pot or asks for 0 W.
 3. **The other pots** share what's left, which may be nothing.
 
-**One watt over an equal share can take a pot to 0 W.** On 5,000 W, beside a first burner that asks for 7,000 W, a request of 2,500 W is granted in full, and one of 2,501 W gets nothing. **Another pot switching on lowers the share,** so a third that asks for just 100 W takes that 2,500 W to nothing too.
-
 A burner stays first until you change that, even after it switches itself off, and its report has `is_first`. Putting it first leaves every request, plan and count toward the away time alone. A number that's out of range panics, as it does in `request`.
 
 ### A pot that stays away
@@ -139,6 +135,64 @@ demo/ follows a morning in the kitchen, with a plan for the dal and the rice put
     stet build demo/main.stet -o tmp/demo && tmp/demo
 
 bench/ is built the same way. On an x86-64 server, a step for four burners takes 1 to 2 µs.
+
+## Warnings for anyone installing a hob
+The figures here come from the simulation.
+
+### The supply
+- **Leave some room below the breaker's rating,** since the limit is on granted watts. With the three simulated pots and the usual noise, one slice's true draw can be up to 3% over, and a poorer converter or a wrong sensor adds to that.
+- **The burst that finishes after a lift or a swap can be far over the limit, or below the new pot's resonance.** It lasts for 1.8 ms at most. Lifting a pot of 150 µH and 4 ohms at 5,000 W draws about 40,000 W in that slice. Swapping the griddle for the steel pot at 6,000 W draws about 12,000 W, below the steel pot's resonance. The simulation moves a pot in an instant, so real figures should be lower.
+- **One volt of brownout can more than halve the power.** On the default rating, a real brownout to 374 V gives a pot all of its grant, if it can take that. One to 373 V gives it 44%, because so low a reading isn't believed.
+
+### Coils and cookware
+- **Real coils have to be pinged together,** since all of a step's pings have to fit in 200 µs.
+- **Other coils may need a smaller capacitor than 2,000 nF.** That limit is for the simulated coils, on which a much larger one would have the aluminum pot heated. A rating that's accepted needn't suit every pot: the griddle is lost above about 1,100 nF.
+- **A pan right at a Q of 10 can keep its burner on and stall its plan.** It's only found now and then, so it gets little heat, but each time starts the away time again. The next pot on that burner is then heated at once. A pan with a Q between 9.7 and 10.2 may go either way, and so may one from 9 up if it rings above 40 kHz.
+
+### A first burner
+- **One watt over an equal share can take a pot to 0 W.** On 5,000 W, beside a first burner that asks for 7,000 W, a request of 2,500 W is granted in full, and one of 2,501 W gets nothing. **Another pot switching on lowers the share,** so a third that asks for just 100 W takes that 2,500 W to nothing too.
+- **A first burner holds watts that its pot can't take, and a heat stage counts them.** On 12,000 W, a first griddle that asks for it all draws about 6,950 W, while a pot with a large request beside it gets nothing. Its heat stage ends on time, with 58% of its heat. No other burner passes on the unused part of its grant either.
+
+### Plans in a power cut
+- **With both sensors dead, a stage above 0 W never ends,** and its pot is still heated.
+- **A power cut can still use up a stage** if the bus reading is stuck at one that's believed, or if the meter doesn't fall to 0 W. A meter that reads just 1 W high lets a timed stage finish with its food unheated.
+
+### When a sensor is wrong
+This is how far the true power can move from the grant, on a bus that's really at its rating, before the 3% that noise can add. The meter's tenth is proved by the circuit's equation, and the rest is tested.
+
+| What's wrong | The true power |
+|-|-|
+| The meter reads low, or sticks under the grant | Up to a tenth more |
+| The meter is dead | Stays as it was, which is 80% if it was dead from the start |
+| The meter reads high, or sticks even a little over the grant | **Down to a quarter,** and the report doesn't show it |
+| The bus reads under two thirds of its rating | Unchanged, since that isn't believed |
+| The bus reads low, but is believed | Up to 2.25 times, each time that the reading falls, until the meter corrects it |
+| The bus reads high | Down to a quarter, or a fifth if the burner started so. The meter makes up a tenth at most |
+| Both read low | **Up to 2.5 times, for as long as they do,** and the report doesn't show it |
+| The meter sticks high, and the bus reads twice its rating | **Down to about a sixteenth,** and the report doesn't show it |
+
+The meter corrects an excess of over an eighth after one burst of at least half the grant, and a smaller one over some tens of bursts. With both sensors wrong nothing does, and a burner can draw 1.1 × (true volts / believed volts)² times its grant, so a real surge adds to the last row.
+
+### A poor converter
+**A large drift or hum in the converter can get a spoon or aluminum driven.** An offset that drifts down by 800 counts over a ring does that to the spoon, and a 25 kHz hum of 200 counts does it to the aluminum pot. A drift of 600 counts, or a hum of 150, didn't in the same test. **The gain has to be steady during a ring too,** since a drop of a fifth can pass for a pot's damping, and give either of them a burst.
+
+A pot is found in every step within these limits. They're for **one flaw at a time,** in a converter that's otherwise like the simulated one, with its full gain, 4 counts of noise and no offset.
+
+| Pots | Gain | Noise | Steady offset |
+|-|-|-|-|
+| The simulated iron pot, steel pot and griddle, on the default rating | 50% to 130% | 16 counts | 40 counts either way |
+| Any that resonates at 13 to 88 kHz with a Q of 1.5 to 8.5, or with a Q of up to 9 as far as 60 kHz | 50% to 120% | 8 counts | 15 counts either way |
+
+Each limit is tested across all of its row's pots, with random noise, and with noise that's at its limit in every sample.
+
+Beyond them, or with two flaws at once, a pot may be missed in some steps or in all, because a doubtful ring stays cold. Its report then shows `:unreadable` or `:no_pot`, and it's treated as lifted: it gets no burst, its plan waits, and it starts again at 80%. If it's missed for the whole away time, its burner is abandoned. For example:
+- A pot of 29.3 µH and 0.82 ohms (40 kHz, a Q of 9) is never found at 130% of the gain.
+- One of 6.06 µH and 0.372 ohms (88 kHz, a Q of 9) is missed in about 6% of steps through 16 counts of noise.
+- The griddle is lost with an offset of 60 counts, or with one of 40 at half the gain.
+
+A larger offset can also cost power in a pot that's still found.
+
+Within either row's limits, the spoon, the aluminum pot and a bare coil stay cold, and they do in tests that go far beyond them. But near 2,000 nF, a ring that's both faint and noisy can give the aluminum pot a rare burst. With 30% of the gain and 20 counts of noise, a trial by hand saw 2 in 7 million pings.
 
 ## What's proved
 `stet prove` checks these. They hold for any number of burners, and whatever the coils answer.
@@ -192,7 +246,7 @@ Two things are only tested: that a report shows the right status, stage and seco
 
 ## What's only tested
 `stet test --scripts` tries these against the simulation, and never on real hardware:
-- **Telling a pot from a spoon,** an aluminum pot or a bare coil. They stay cold on every rating that's accepted. None of those is taken for a pot if its ring is cut short. [A poor converter](#a-poor-converter) says what noise, an offset or the wrong gain can do. Catching a lifted pot in the next step rests on this. The gain has to be steady during a ring, since a drop of a fifth can pass for a pot's damping, and give a spoon or an aluminum pot a burst.
+- **Telling a pot from a spoon,** an aluminum pot or a bare coil. They stay cold on every rating that's accepted. None of those is taken for a pot if its ring is cut short. [A poor converter](#a-poor-converter) says what noise, an offset, drift, hum or the wrong gain can do. Catching a lifted pot in the next step rests on this.
 - **Where the line falls.** With the usual noise, a true Q of 10.2 is no pot. A Q of 9.7 is a pot from 12 to 40 kHz, and a Q of 9 is up to 90 kHz. That's with random noise, and so near the line an unlucky ping can go the other way. The lines that make a ring `unreadable` are tested on each side too.
 - **The measurement.** For the three simulated pots it's within 1% of the true resonance, and for a Q of 1.5 to 9 at 13 to 88 kHz it's within 2%. Heavily damped pots are the hardest, and are under 5% low with an offset, the wrong gain and 16 counts of noise. For generated cookware and a worse converter, no case has been found that uses up the 10% margin.
 - **True power.** The three simulated pots start at about 80% of their grants, and reach 97% in 50 steps, if they can take that much. After 100 rounds they average within 1%, on a bus of 480 to 615 V, and an iron pot does at 400 V too. A tiny grant may be a further 0.2 W off. A pot that resonates much higher has coarser steps at low power, and may settle further under its grant.
@@ -203,40 +257,4 @@ Two things are only tested: that a report shows the right status, stage and seco
 - **A needless `put_first` changes no burst.** That's one for a burner that would have its request anyway, compared with a hob that has none first.
 - **A change of stage is a change of request.** With generated plans, requests, limits, first burners, lifted pots, mains and stuck sensors, every step has the same grants and bursts as on a second hob that's worked by hand (test/model.tests).
 
-The limit is on granted watts, so leave some room below the breaker's rating. With the three simulated pots and the usual noise, one slice's true draw can be up to 3% over, and a poorer converter or a wrong sensor add to that.
-
-The demo's build checks that a step doesn't allocate or free. A burner's number, and the range of a request, a limit, a rating or an away time, are checked at run time.
-
-## When a sensor is wrong
-This is how far the true power can move from the grant, on a bus that's really at its rating, before that 3%. The meter's tenth is proved by the circuit's equation, and the rest is tested.
-
-| What's wrong | The true power |
-|-|-|
-| The meter reads low, or sticks | Up to a tenth more |
-| The meter is dead | Stays as it was, which is 80% if it was dead from the start |
-| The meter reads high | Down to a quarter |
-| The bus reads under two thirds of its rating | Unchanged, since that isn't believed |
-| The bus reads low, but is believed | Up to 2.25 times, each time that the reading falls, until the meter corrects it |
-| The bus reads high | Down to a quarter, or a fifth if the burner started so. The meter makes up a tenth at most |
-| Both read low | **Up to 2.5 times, for as long as they do,** and the report doesn't show it |
-
-The meter corrects an excess of over an eighth after one burst of at least half the grant, and a smaller one over some tens of bursts. With both sensors wrong nothing does, and a burner can draw 1.1 × (true volts / believed volts)² times its grant, so a real surge adds to the last row.
-
-### A poor converter
-A pot is found in every step within these limits. They're for **one flaw at a time,** in a converter that's otherwise like the simulated one, with its full gain, 4 counts of noise and no offset.
-
-| Pots | Gain | Noise | Steady offset |
-|-|-|-|-|
-| The simulated iron pot, steel pot and griddle, on the default rating | 50% to 130% | 16 counts | 40 counts either way |
-| Any that resonates at 13 to 88 kHz with a Q of 1.5 to 8.5, or with a Q of up to 9 as far as 60 kHz | 50% to 120% | 8 counts | 15 counts either way |
-
-Each limit is tested across all of its row's pots, with random noise, and with noise that's at its limit in every sample.
-
-Beyond them, or with two flaws at once, a pot may be missed in some steps or in all, because a doubtful ring stays cold. Its report then shows `:unreadable` or `:no_pot`, and it's treated as lifted: it gets no burst, its plan waits, and it starts again at 80%. If it's missed for the whole away time, its burner is abandoned. For example:
-- A pot of 29.3 µH and 0.82 ohms (40 kHz, a Q of 9) is never found at 130% of the gain.
-- One of 6.06 µH and 0.372 ohms (88 kHz, a Q of 9) is missed in about 6% of steps through 16 counts of noise.
-- The griddle is lost with an offset of 60 counts, or with one of 40 at half the gain.
-
-A larger offset can also cost power in a pot that's still found.
-
-Within either row's limits, the spoon, the aluminum pot and a bare coil stay cold, and they do in tests that go far beyond them. But near 2,000 nF, a ring that's both faint and noisy can give the aluminum pot a rare burst. With 30% of the gain and 20 counts of noise, a trial by hand saw 2 in 7 million pings.
+The demo's build checks that a step doesn't allocate or free. A burner's number, and the range of a request, a limit, a rating or an away time, are checked at run time, and one that's out of range panics.
