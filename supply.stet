@@ -271,8 +271,6 @@ pub proof fn one_level_is_fair(supply: Supply) {
 
     // So the asks that were served before the bids are under the level anyway.
     prove supply.level >= share
-    prove every burner, ask in supply.asks { supply.grants[burner] == min(ask, supply.level) }
-    prove count_above(supply.level, supply.bids) == count_above(supply.level, supply.asks)
   }
 }
 

@@ -165,6 +165,8 @@ pub proof fn any_run_is_fair(start: Turns, run: [Turns], burner: Size, side: Sid
   claim 80 * (run.sum(turns => turns.error(burner, side)) - 2 * start.supply.limit) <= granted
 
   errors_add_up(start, run, burner, side)
+
+  // The run can only have spent the difference between its first allowance and its last.
   allowance_is_small(start, burner, side)
-  allowance_is_small(run.last() else start, burner, side)
+  allowance_is_small(run.last() else start, burner, side)  // That one isn't negative.
 }
