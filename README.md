@@ -119,7 +119,7 @@ A burner stays first until you change that, even after it switches itself off, a
 ### A pot that stays away
 A burner that's on, even at rest, switches itself off after 120 seconds with no pot. For another time, from 1 to 3,600 seconds, write `Hob.new(3, 7_000, away_seconds: 30)`. A pot that's back sooner heats again at once, and its plan goes on from where it was. A new limit or a refused plan doesn't start the time again.
 
-A report's `status` is one of these. The last two stay, and the burner stays cold, until its next accepted plan or request, even one of 0 W.
+A report's `status` is one of these. The last two stay, and the burner stays cold, until its next request or accepted plan. A request of 0 W changes them to `:off`.
 
 | Status | The burner |
 |-|-|
@@ -171,7 +171,7 @@ This is how far the true power can move from the grant, on a bus that's really a
 | Both read low | **Up to 2.5 times, for as long as they do,** and the report doesn't show it |
 | The meter sticks high, and the bus reads twice its rating | **Down to about a sixteenth,** and the report doesn't show it |
 
-The meter corrects an excess of over an eighth after one burst of at least half the grant, and a smaller one over some tens of bursts. With both sensors wrong nothing does, and a burner can draw 1.1 × (true volts / believed volts)² times its grant, so a real surge adds to the last row.
+The meter corrects an excess of over an eighth after one burst of at least half the grant, and a smaller one over some tens of bursts. With both sensors wrong nothing does, and a burner can draw 1.1 × (true volts / believed volts)² times its grant, so a real surge can take it past those 2.5 times.
 
 ### A poor converter
 **A large drift or hum in the converter can get a spoon or aluminum driven.** An offset that drifts down by 800 counts over a ring does that to the spoon, and a 25 kHz hum of 200 counts does it to the aluminum pot. A drift of 600 counts, or a hum of 150, didn't in the same test. **The gain has to be steady during a ring too,** since a drop of a fifth can pass for a pot's damping, and give either of them a burst.
